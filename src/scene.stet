@@ -1,4 +1,5 @@
 // The vocabulary of a scene: what its processes do to one file, and what can be seen to happen.
+import json { Json }
 
 pub const file_name = "app.lock"
 
@@ -18,7 +19,7 @@ pub type Descriptor = a | b | c | d | e
 pub type Kind = whole_file | process_owned | open_file
 
 pub type Mode = shared | exclusive
-pub data Lock { kind: Kind, mode: Mode }
+pub data Lock is Json { kind: Kind, mode: Mode }
 
 // Opening creates the file if it's missing, and locking never waits.
 pub type Action =
