@@ -41,10 +41,14 @@ pub fn is_playable(steps: [Step]) -> Bool {
   true
 }
 
+pub fn World.is_running(self, role: Role) -> Bool {
+  (not role.is_child or @forked.has(role)) and not @exited.has(role)
+}
+
 // Whether the step makes sense now. A lock that would be refused is still allowed.
 pub fn World.allows(self, step: Step) -> Bool {
   role = step.role
-  if @exited.has(role) or (role.is_child and not @forked.has(role)) { return false }
+  if not @is_running(role) { return false }
 
   match step.action {
     :open(descriptor) => not @used_descriptors.has(descriptor)
