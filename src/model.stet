@@ -1,13 +1,17 @@
-// The tutor's model of how Linux locks a file on a local disk.
+// The tutor's model of how Linux locks a file on a local disk. A world may be given one mistaken
+// belief, which bends a rule where the code asks `believes`. With none, it's meant to be the truth.
+import ./belief { Belief }
 import ./scene { Descriptor, Frame, Holding, Kind, Lock, Outcome, Role, Scene, Step, Trace }
 
 // One process's descriptor. `opening` stands for the kernel's open file description, and is named
 // after the descriptor that opened it. `file` counts the unlinks that came before that.
 data Handle { role: Role, descriptor: Descriptor, opening: Descriptor, file: Int }
 
-data HeldLock { lock: Lock, taker: Handle }
+// `depth` is only above 1 for someone who believes that locks nest.
+data HeldLock { lock: Lock, taker: Handle, depth: Int = 1 }
 
 pub type World {
+  belief: Belief?,
   handles: List<Handle> = [],
   locks: List<HeldLock> = [],
   named_file: Int = 0,  // The file that an open would reach now.
@@ -17,7 +21,7 @@ pub type World {
   exited: List<Role> = [],
 }
 
-pub fn World.new() -> World { World {} }
+pub fn World.new(belief: Belief? = none) -> World { World { belief } }
 
 // Returns what the real processes should be seen to do. The scene has to be playable.
 pub fn predict(scene: Scene) -> Trace {
@@ -29,6 +33,13 @@ pub fn predict(scene: Scene) -> Trace {
   }
 
   Trace { frames, outcome: world.outcome(scene.attempt) }
+}
+
+// Returns the answer of someone who holds this belief, and is right about everything else.
+pub fn believed_outcome(scene: Scene, belief: Belief) -> Outcome {
+  var world = World.new(belief)
+  for step in scene.steps { _ = world.apply(step) }
+  world.outcome(scene.attempt)
 }
 
 pub fn is_playable(steps: [Step]) -> Bool {
@@ -83,7 +94,7 @@ pub fn World.apply(edit self, step: Step) -> Bool {
 
 // What a newcomer finds if it opens the file by its name now.
 pub fn World.outcome(self, attempt: Lock) -> Outcome {
-  is_blocked = @locks.any(held => held.taker.file == @named_file and conflict(held.lock, attempt))
+  is_blocked = @locks.any(held => held.taker.file == @named_file and @conflict(held.lock, attempt))
   if is_blocked { :kept_out } else { :gets_in }
 }
 
@@ -98,6 +109,8 @@ fn World.holdings(self) -> Set<Holding> {
 
   holdings
 }
+
+fn World.believes(self, belief: Belief) -> Bool { @belief == belief }
 
 fn World.has_open(self, role: Role, descriptor: Descriptor) -> Bool {
   @handles.any(handle => handle.role == role and handle.descriptor == descriptor)
@@ -117,23 +130,34 @@ fn World.fork(edit self, parent: Role, child: Role) {
   inherited = @handles.filter(handle => handle.role == parent)
   @handles.append(inherited.map(handle => Handle { ..handle, role: child }))
   @forked.push(child)
+
+  if @believes(:child_inherits_process_lock) {
+    own = @locks.filter(held => held.lock.kind is :process_owned and held.taker.role == parent)
+    @locks.append(own.map(held => HeldLock { ..held, taker: Handle { ..held.taker, role: child } }))
+  }
 }
 
 fn World.lock(edit self, handle: Handle, lock: Lock) -> Bool {
   is_refused = @locks.any(held => {
     held.taker.file == handle.file
       and not handle.controls(held, lock.kind)
-      and conflict(held.lock, lock)
+      and @conflict(held.lock, lock)
   })
 
   if is_refused {
     // To change a lock's mode, flock gives up the old lock before it tries for the new one.
-    if lock.kind is :whole_file { @unlock(handle, lock.kind) }
+    if lock.kind is :whole_file and not @believes(:refused_upgrade_keeps_lock) {
+      @locks.retain(held => not handle.controls(held, lock.kind))
+    }
+
     return false
   }
 
   match @locks.find_where(held => handle.controls(held, lock.kind)) {
-    some(at) => @locks[at].lock = lock
+    some(at) => {
+      @locks[at].lock = lock
+      if @believes(:locks_nest) { @locks[at].depth += 1 }
+    }
     none => @locks.push(HeldLock { lock, taker: handle })
   }
 
@@ -141,7 +165,15 @@ fn World.lock(edit self, handle: Handle, lock: Lock) -> Bool {
 }
 
 fn World.unlock(edit self, handle: Handle, kind: Kind) {
-  @locks.retain(held => not handle.controls(held, kind))
+  at = @locks.find_where(held => held.lock.kind == kind and @may_unlock(handle, held)) else return
+  @locks[at].depth -= 1
+  if @locks[at].depth == 0 { _ = @locks.remove(at) }
+}
+
+fn World.may_unlock(self, handle: Handle, held: HeldLock) -> Bool {
+  if @believes(:only_taker_unlocks) and not handle.is_takers(held) { return false }
+  if @believes(:any_descriptor_unlocks) and handle.is_takers(held) { return true }
+  handle.owns(held)
 }
 
 fn World.close(edit self, handle: Handle) {
@@ -151,36 +183,58 @@ fn World.close(edit self, handle: Handle) {
 
 // `closed` has already been removed from the handles.
 fn World.is_released_by_close(self, held: HeldLock, closed: Handle) -> Bool {
-  if not closed.owns(held) { return false }
-  held.lock.kind is :process_owned or not @handles.any(handle => handle.owns(held))
+  if held.lock.kind is :process_owned {
+    return if @believes(:other_close_is_harmless) {
+      closed == held.taker
+    } else {
+      closed.owns(held)
+    }
+  }
+
+  if @believes(:first_close_releases) and closed == held.taker { return true }
+  if @believes(:any_close_releases) and closed.is_takers(held) { return true }
+  closed.owns(held) and not @handles.any(handle => handle.owns(held))
 }
 
 fn World.unlink(edit self) {
-  @named_file += 1
+  if not @believes(:guards_the_name) { @named_file += 1 }
   @has_name = false
 }
 
 fn World.exit(edit self, role: Role) {
-  for handle in @handles.filter(each => each.role == role) { @close(handle) }
   @exited.push(role)
+  if @believes(:exit_leaves_stale_lock) { return }
+  if @believes(:dies_with_its_taker) { @locks.retain(held => held.taker.role != role) }
+  for handle in @handles.filter(each => each.role == role) { @close(handle) }
 }
 
 // Whether the kernel takes a call through this handle to come from the lock's owner.
 fn Handle.owns(self, held: HeldLock) -> Bool {
   match held.lock.kind {
-    :process_owned => @role == held.taker.role and @file == held.taker.file
+    :process_owned => @is_takers(held)
     :whole_file | :open_file => @opening == held.taker.opening
   }
 }
 
-// Whether `held` is the lock that a call of this kind would change or release.
+// Whether this is one of the descriptors that the process that took the lock has for its file.
+fn Handle.is_takers(self, held: HeldLock) -> Bool {
+  @role == held.taker.role and @file == held.taker.file
+}
+
+// Whether `held` is the lock that locking with this kind would replace.
 fn Handle.controls(self, held: HeldLock, kind: Kind) -> Bool {
   held.lock.kind == kind and @owns(held)
 }
 
-// Whether two owners' locks on one file exclude each other. The two kinds that fcntl takes are in
-// each other's way, while flock's are kept apart from both.
-fn conflict(one: Lock, other: Lock) -> Bool {
-  kinds_meet = (one.kind is :whole_file) == (other.kind is :whole_file)
-  kinds_meet and (one.mode is :exclusive or other.mode is :exclusive)
+// Whether two owners' locks on one file exclude each other.
+fn World.conflict(self, one: Lock, other: Lock) -> Bool {
+  are_both_shared = one.mode is :shared and other.mode is :shared
+  @kinds_meet(one.kind, other.kind) and (not are_both_shared or @believes(:shared_keeps_all_out))
+}
+
+// The two kinds that fcntl takes are in each other's way, while flock's are kept apart from both.
+fn World.kinds_meet(self, one: Kind, other: Kind) -> Bool {
+  if @believes(:all_kinds_conflict) { return true }
+  if @believes(:kinds_never_conflict) { return one == other }
+  (one is :whole_file) == (other is :whole_file)
 }

@@ -1,0 +1,78 @@
+// Each belief is tried on the textbook scene for it, with every kind of lock.
+import ./examples {
+  ann, ben, cal, exclusive_lock, forgotten_child, locked_then, refused_upgrade, shared_lock,
+  stray_close,
+}
+import ./model
+import ./scene { Kind, Scene }
+
+// The kinds of lock for which the belief gives the wrong answer.
+fn errs(belief: Belief, scene_for: fn(Kind) -> Scene) -> List<Kind> {
+  Kind.all.filter(kind => {
+    scene = scene_for(kind)
+    model.believed_outcome(scene, belief) != model.predict(scene).outcome
+  })
+}
+
+const of_the_open_file: List<Kind> = [:whole_file, :open_file]
+
+fn original_closed(kind: Kind) -> Scene {
+  locked_then(kind, [ann(:duplicate(:a, :b)), ann(:close(:a))])
+}
+
+test "beliefs about closing" {
+  expect errs(:other_close_is_harmless, stray_close) == [:process_owned]
+  expect errs(:other_close_is_harmless, original_closed) == []
+  expect errs(:first_close_releases, stray_close) == []
+  expect errs(:first_close_releases, original_closed) == of_the_open_file
+  expect errs(:any_close_releases, stray_close) == of_the_open_file
+  expect errs(:any_close_releases, original_closed) == of_the_open_file
+}
+
+test "beliefs about children and exits" {
+  expect errs(:dies_with_its_taker, forgotten_child) == of_the_open_file
+  expect errs(:dies_with_its_taker, original_closed) == []
+  expect errs(:child_inherits_process_lock, forgotten_child) == [:process_owned]
+  expect errs(:exit_leaves_stale_lock, kind => locked_then(kind, [ann(:exit)])) == Kind.all
+}
+
+test "beliefs about unlocking" {
+  by_child =
+    errs(:only_taker_unlocks, kind => locked_then(kind, [ann(:fork(:cal)), cal(:unlock(:a, kind))]))
+  expect by_child == of_the_open_file
+
+  by_second_open = errs(:any_descriptor_unlocks, kind => locked_then(kind, [
+    ann(:open(:b)),
+    ann(:unlock(:b, kind)),
+  ]))
+  expect by_second_open == of_the_open_file
+
+  twice = errs(:locks_nest, kind => locked_then(kind, [
+    ann(:lock(:a, exclusive_lock(kind))),
+    ann(:unlock(:a, kind)),
+  ]))
+  expect twice == Kind.all
+}
+
+fn against_process_owned(kind: Kind) -> Scene {
+  Scene { ..locked_then(kind, []), attempt: exclusive_lock(:process_owned) }
+}
+
+fn both_shared(kind: Kind) -> Scene {
+  Scene { steps: [ann(:open(:a)), ann(:lock(:a, shared_lock(kind)))], attempt: shared_lock(kind) }
+}
+
+test "beliefs about what a lock keeps out" {
+  expect errs(:guards_the_name, kind => locked_then(kind, [ben(:unlink)])) == Kind.all
+  expect errs(:all_kinds_conflict, against_process_owned) == [:whole_file]
+  expect errs(:kinds_never_conflict, against_process_owned) == [:open_file]
+  expect errs(:shared_keeps_all_out, both_shared) == Kind.all
+  expect errs(:refused_upgrade_keeps_lock, refused_upgrade) == [:whole_file]
+}
+
+test "no belief is wrong about simply locking, and then closing or unlocking" {
+  belief = each(Belief.all)
+  expect errs(belief, kind => locked_then(kind, [])) == []
+  expect errs(belief, kind => locked_then(kind, [ann(:close(:a))])) == []
+  expect errs(belief, kind => locked_then(kind, [ann(:unlock(:a, kind))])) == []
+}
