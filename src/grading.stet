@@ -1,0 +1,35 @@
+import ./belief { Belief }
+import ./model
+import ./scene { Outcome, Scene, Trace }
+
+// A student's answer to a puzzle, and what really happened. Only `grade` makes one.
+pub type Grade {
+  pub readonly scene: Scene,
+  pub readonly answer: Outcome,
+  pub readonly observed: Trace,
+}
+  // A puzzle is graded only when the model and the real processes agree, at every step.
+  claim @observed == model.predict(@scene)
+
+// Returns none if what was observed isn't what the model predicts.
+pub fn grade(scene: Scene, answer: Outcome, observed: Trace) -> Grade? {
+  claim (result is not none) == (observed == model.predict(scene))
+  claim if result is some(graded) {
+    graded.scene == scene and graded.answer == answer and graded.observed == observed
+  }
+
+  if observed != model.predict(scene) { return none }
+  Grade { scene, answer, observed }
+}
+
+pub fn Grade.is_right(self) -> Bool { @answer == @observed.outcome }
+
+// Whether someone who held the belief would have got this puzzle wrong.
+pub fn Grade.tests(self, belief: Belief) -> Bool {
+  model.believed_outcome(@scene, belief) != @observed.outcome
+}
+
+// Whether the answer was wrong, and is the one that the belief predicts.
+pub fn Grade.is_explained_by(self, belief: Belief) -> Bool {
+  not @is_right() and model.believed_outcome(@scene, belief) == @answer
+}

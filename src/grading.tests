@@ -1,0 +1,26 @@
+import ./examples { forgotten_child, stray_close }
+
+test "an answer is right if it's what the real processes did" {
+  scene = stray_close(:process_owned)
+  answer = each(Outcome.all)
+  graded = grade(scene, answer, model.predict(scene)) else panic("they agree")
+  expect graded.is_right() == (answer is :gets_in)
+  expect graded.tests(:other_close_is_harmless) and not graded.tests(:guards_the_name)
+
+  explanations = Belief.all.filter(belief => graded.is_explained_by(belief))
+  expect explanations == if answer is :gets_in { [] } else { [:other_close_is_harmless] }
+}
+
+test "any difference between the model and the real processes leaves a puzzle ungraded" {
+  scene = forgotten_child(:whole_file)
+  var observed = model.predict(scene)
+  match each(0..5) {
+    0 => observed.outcome = :gets_in
+    1 => observed.frames[1].was_refused = true
+    2 => observed.frames[2].outcome = :gets_in
+    3 => observed.frames[3].holdings = Set()
+    else => _ = observed.frames.pop()
+  }
+
+  expect grade(scene, each(Outcome.all), observed) is none
+}
