@@ -1,0 +1,113 @@
+// What the tutor makes of a student. It's all worked out from their grades.
+import random { Rng }
+import ./belief { Belief }
+import ./grading { Grade }
+import ./model
+
+pub type Student { pub readonly grades: List<Grade> = [] }
+
+// What the next puzzle is for. It has to test one of `targets`, and may have up to `distractions`
+// steps that it could do without.
+pub data Lesson { targets: List<Belief>, distractions: Size }
+
+// A game begins with the two surprises that the tutor exists for.
+const openers: List<Belief> = [:other_close_is_harmless, :dies_with_its_taker]
+
+const max_distractions = 3
+
+pub fn Student.new() -> Student { Student {} }
+
+pub fn Student.record(edit self, take graded: Grade) { @grades.push(graded) }
+
+pub fn Student.score(self) -> Int { @grades.count(graded => graded.is_right()) }
+
+// The beliefs to suggest for an answer, with the one that best fits all the answers so far first.
+pub fn Student.suggestions(self, graded: Grade) -> List<Belief> {
+  // A belief is suggested only if it predicts the answer that the student gave.
+  claim every belief in result {
+    model.believed_outcome(graded.scene, belief) == graded.answer
+  }
+
+  // Nobody is told that they're mistaken when they're right.
+  claim if graded.answer == graded.observed.outcome { result.is_empty() }
+
+  // No belief that would explain a wrong answer is overlooked.
+  claim every belief in Belief.all {
+    if graded.answer != graded.observed.outcome
+        and model.believed_outcome(graded.scene, belief) == graded.answer {
+      result.has(belief)
+    }
+  }
+
+  @likeliest_first(Belief.all.filter(belief => graded.is_explained_by(belief)))
+}
+
+// The beliefs that the student fell for the last time that they were tested, likeliest first.
+pub fn Student.suspects(self) -> List<Belief> {
+  // Each predicts a wrong answer that the student gave.
+  claim every belief in result {
+    any graded in @grades {
+      graded.answer != graded.observed.outcome
+        and model.believed_outcome(graded.scene, belief) == graded.answer
+    }
+  }
+
+  @likeliest_first(Belief.all.filter(belief => @is_suspected_of(belief)))
+}
+
+fn Student.is_suspected_of(self, belief: Belief) -> Bool {
+  latest = @grades.last_where(graded => graded.tests(belief)) else return false
+  latest.is_explained_by(belief)
+}
+
+fn Student.likeliest_first(self, beliefs: [Belief]) -> List<Belief> {
+  beliefs.sorted_by(belief => -@evidence_for(belief))
+}
+
+// How many more of the puzzles that tested the belief were answered wrongly than rightly.
+fn Student.evidence_for(self, belief: Belief) -> Int {
+  misses = @grades.count(graded => graded.is_explained_by(belief))
+  passes = @times_tested(belief) - misses
+  misses - passes
+}
+
+fn Student.times_tested(self, belief: Belief) -> Size {
+  @grades.count(graded => graded.tests(belief))
+}
+
+// Follows up the latest wrong answer, or else an earlier one, or else tries something new.
+pub fn Student.next_lesson(self, edit rng: Rng) -> Lesson {
+  // After a wrong answer that some belief explains, the next lesson is on such a belief.
+  claim if @grades.last() is some(latest) and not @suggestions(latest).is_empty() {
+    not result.targets.is_empty()
+      and every belief in result.targets { latest.is_explained_by(belief) }
+  }
+
+  just_suggested: List<Belief> = if @grades.last() is some(latest) {
+    @suggestions(latest)
+  } else {
+    []
+  }
+
+  suspects = if just_suggested.is_empty() { @suspects() } else { just_suggested }
+  if suspects.first() is some(likeliest) {
+    targets = suspects.filter(belief => @evidence_for(belief) == @evidence_for(likeliest))
+    return Lesson { targets, distractions: 0 }
+  }
+
+  target = rng.choice(@least_tested()) else panic("some belief is the least tested")
+  Lesson { targets: [target], distractions: min(@streak() / 2, max_distractions) }
+}
+
+fn Student.least_tested(self) -> List<Belief> {
+  untested_openers = openers.filter(belief => @times_tested(belief) == 0)
+  if not untested_openers.is_empty() { return untested_openers }
+  fewest = Belief.all.map(belief => @times_tested(belief)).min()
+  Belief.all.filter(belief => @times_tested(belief) == fewest)
+}
+
+// How many answers have been right since the last wrong one.
+fn Student.streak(self) -> Size {
+  last_miss = @grades.find_last_where(graded => not graded.is_right()) else return @grades.size
+  @grades.size - last_miss - 1
+}

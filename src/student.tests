@@ -1,0 +1,76 @@
+import ./examples { ann, forgotten_child, locked_then, stray_close }
+import ./grading
+import ./scene { Outcome, Scene }
+
+// Records an answer, and returns what's suggested for it.
+fn Student.answer(edit self, scene: Scene, answer: Outcome) -> List<Belief> {
+  graded = grading.grade(scene, answer, model.predict(scene)) else panic("they agree")
+  @record(graded)
+  @suggestions(graded)
+}
+
+fn Student.lesson(self) -> Lesson {
+  var rng = random.new(1)
+  @next_lesson(edit rng)
+}
+
+const forgot_the_child: List<Belief> = [
+  :dies_with_its_taker,
+  :first_close_releases,
+  :any_close_releases,
+]
+
+test "a game opens with the stray close and the forgotten child" {
+  var student = Student.new()
+  expect openers.has(student.lesson().targets[0])
+  expect student.answer(stray_close(:process_owned), :gets_in) == []
+  expect student.lesson() == Lesson { targets: [:dies_with_its_taker], distractions: 0 }
+}
+
+test "every belief that explains a wrong answer is suggested, and then followed up" {
+  var student = Student.new()
+  expect student.answer(forgotten_child(:whole_file), :gets_in) == forgot_the_child
+  expect student.lesson().targets == forgot_the_child
+  expect student.score() == 0
+}
+
+test "a right answer clears the beliefs that it goes against, and no others" {
+  var student = Student.new()
+  _ = student.answer(forgotten_child(:whole_file), :gets_in)
+  _ = student.answer(
+    locked_then(:whole_file, [ann(:duplicate(:a, :b)), ann(:close(:a))]),
+    :kept_out,
+  )
+  expect student.suspects() == [:dies_with_its_taker]
+  expect student.lesson().targets == [:dies_with_its_taker]
+
+  _ = student.answer(forgotten_child(:open_file), :kept_out)
+  expect student.suspects() == []
+}
+
+test "the belief that explains more wrong answers is suggested first" {
+  var student = Student.new()
+  _ = student.answer(stray_close(:whole_file), :gets_in)
+  expect student.answer(forgotten_child(:whole_file), :gets_in).first() == :any_close_releases
+  expect student.lesson().targets == [:any_close_releases]
+}
+
+test "the latest wrong answer comes before an older and stronger suspicion" {
+  var student = Student.new()
+  for _ in 0..3 { _ = student.answer(stray_close(:process_owned), :kept_out) }
+  _ = student.answer(locked_then(:whole_file, [ann(:unlink)]), :kept_out)
+  expect student.lesson().targets == [:guards_the_name]
+  expect student.suspects() == [:other_close_is_harmless, :guards_the_name]
+}
+
+test "a run of right answers brings distractions, and a wrong one ends them" {
+  var student = Student.new(), distractions = List<Int>()
+  for _ in 0..8 {
+    _ = student.answer(stray_close(:process_owned), :gets_in)
+    distractions.push(student.lesson().distractions)
+  }
+
+  expect distractions == [0, 1, 1, 2, 2, 3, 3, 3]
+  _ = student.answer(stray_close(:process_owned), :kept_out)
+  expect student.lesson().distractions == 0
+}
