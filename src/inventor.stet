@@ -1,0 +1,131 @@
+// Invents a puzzle for a lesson. It improvises scenes until a mistaken belief gets one wrong, and
+// then cuts that scene down to the steps that matter.
+import random { Rng }
+import ./belief { Belief }
+import ./improviser
+import ./model
+import ./scene { Action, Descriptor, Role, Scene, Step }
+import ./student { Lesson }
+
+// Someone who holds `target` would answer wrongly.
+pub data Puzzle { scene: Scene, target: Belief }
+
+const draft_length = 12
+const max_length = 8
+const candidate_count = 8
+
+// Makes a few candidates, and returns the best. `seen` has the scenes that it would rather not
+// repeat.
+pub fn invent(edit rng: Rng, lesson: Lesson, seen: [Scene]) -> Puzzle {
+  claim lesson.targets.has(result.target) and catches(result.scene, result.target)
+
+  var candidates = List<Puzzle>()
+  while candidates.size < candidate_count {
+    target = rng.choice(lesson.targets) else panic("a lesson has a target")
+    scene = tidied(cut_down(edit rng, draft(edit rng, target), target, lesson.distractions))
+    if scene.steps.size <= max_length and catches(scene, target) {
+      candidates.push(Puzzle { scene, target })
+    }
+  }
+
+  candidates.min_by(puzzle => flaws(puzzle.scene, lesson, seen)) else panic("there are candidates")
+}
+
+// Whether someone who held the belief would get the scene wrong.
+pub fn catches(scene: Scene, belief: Belief) -> Bool {
+  model.believed_outcome(scene, belief) != model.predict(scene).outcome
+}
+
+// What counts against a candidate, worst first. A scene that catches all of several suspected
+// beliefs can't tell the tutor which of them the student holds.
+fn flaws(scene: Scene, lesson: Lesson, seen: [Scene]) -> (Bool, Bool, Int) {
+  catches_all = lesson.targets.all(belief => catches(scene, belief))
+  (seen.has(scene), catches_all, unused_opens(scene.steps))
+}
+
+// Nobody is misled by a descriptor that's opened and never mentioned again.
+fn unused_opens(steps: [Step]) -> Int {
+  steps.count(step => {
+    step.action is :open(opened) and steps.count(other => mentioned(other.action).has(opened)) == 1
+  })
+}
+
+fn draft(edit rng: Rng, target: Belief) -> Scene {
+  loop {
+    whole = improviser.improvise(edit rng, draft_length)
+    for length in 1..=whole.steps.size {
+      scene = Scene { ..whole, steps: copy whole.steps[..length] }
+      if catches(scene, target) { return scene }
+    }
+  }
+}
+
+// Drops steps for as long as the scene still catches the target, and then puts the last few back.
+fn cut_down(edit rng: Rng, take scene: Scene, target: Belief, distractions: Size) -> Scene {
+  var versions: List<Scene> = [scene]
+  while rng.choice(shorter_versions(versions[versions.size - 1], target)) is some(shorter) {
+    versions.push(shorter)
+  }
+
+  versions.last_items(distractions + 1)[0]
+}
+
+fn shorter_versions(scene: Scene, target: Belief) -> List<Scene> {
+  var versions = List<Scene>()
+  for at in 0..scene.steps.size {
+    shorter = Scene { ..scene, steps: scene.steps[..at] + scene.steps[at + 1..] }
+    if model.is_playable(shorter.steps) and catches(shorter, target) { versions.push(shorter) }
+  }
+
+  versions
+}
+
+// Renames the roles and descriptors in the order that they appear, so that Ann always begins with
+// `a`. That also makes a repeated scene look like one.
+fn tidied(scene: Scene) -> Scene {
+  var names = Names {}
+  for step in scene.steps {
+    names.roles.push_unique(step.role)
+    if step.action is :fork(child) { names.roles.push_unique(child) }
+    for descriptor in mentioned(step.action) { names.descriptors.push_unique(descriptor) }
+  }
+
+  steps =
+    scene.steps.map(step => Step { role: names.role(step.role), action: names.action(step.action) })
+  Scene { ..scene, steps }
+}
+
+// A scene's old names, in the order that they appear.
+type Names { roles: List<Role> = [], descriptors: List<Descriptor> = [] }
+
+fn Names.role(self, role: Role) -> Role {
+  peers = @roles.filter(other => other.is_child == role.is_child)
+  rank = peers.find(role) else panic("every role was collected")
+  Role.all.filter(other => other.is_child == role.is_child)[rank]
+}
+
+fn Names.descriptor(self, descriptor: Descriptor) -> Descriptor {
+  Descriptor.all[@descriptors.find(descriptor) else panic("every descriptor was collected")]
+}
+
+fn Names.action(self, action: Action) -> Action {
+  match action {
+    :open(descriptor) => :open(@descriptor(descriptor))
+    :duplicate(from, to) => :duplicate(@descriptor(from), @descriptor(to))
+    :fork(child) => :fork(@role(child))
+    :lock(descriptor, lock) => :lock(@descriptor(descriptor), lock)
+    :unlock(descriptor, kind) => :unlock(@descriptor(descriptor), kind)
+    :close(descriptor) => :close(@descriptor(descriptor))
+    :unlink | :exit => action
+  }
+}
+
+fn mentioned(action: Action) -> List<Descriptor> {
+  match action {
+    :open(descriptor) | :lock(descriptor, _) | :unlock(descriptor, _) | :close(descriptor) => [
+      descriptor,
+    ]
+    :duplicate(from, to) => [from, to]
+    :fork(_) | :unlink | :exit => []
+  }
+}

@@ -1,0 +1,49 @@
+import ./examples { ann, cal, exclusive_lock, forgotten_child }
+
+test "there's a short, playable puzzle for every belief" {
+  target = each(Belief.all)
+  var rng = random.new(7)
+  puzzle = invent(edit rng, Lesson { targets: [target], distractions: each(0, 3) }, [])
+  expect puzzle.target == target and catches(puzzle.scene, target)
+  expect model.is_playable(puzzle.scene.steps) and puzzle.scene.steps.size <= max_length
+  expect puzzle.scene.steps[0] == ann(:open(:a))
+}
+
+test "with no distractions, every step matters" {
+  var rng = random.new(each(0..5))
+  puzzle = invent(edit rng, Lesson { targets: [:dies_with_its_taker], distractions: 0 }, [])
+  expect shorter_versions(puzzle.scene, puzzle.target) == []
+}
+
+test "a lesson that's repeated gets new scenes" {
+  var rng = random.new(3), seen = List<Scene>()
+  for _ in 0..5 {
+    scene =
+      invent(edit rng, Lesson { targets: [:other_close_is_harmless], distractions: 0 }, seen).scene
+    expect not seen.has(scene)
+    seen.push(scene)
+  }
+}
+
+test "a puzzle for several suspects tells them apart" {
+  targets: List<Belief> = [:dies_with_its_taker, :first_close_releases, :any_close_releases]
+  var rng = random.new(each(0..5))
+  scene = invent(edit rng, Lesson { targets, distractions: 0 }, []).scene
+  expect 0 < targets.count(belief => catches(scene, belief)) < targets.size
+}
+
+test "tidying gives out names in order" {
+  lock = exclusive_lock(:whole_file)
+  actions: List<Action> = [:open(:d), :lock(:d, lock), :fork(:dee), :exit]
+  scene = Scene { steps: actions.map(action => Step { role: :ben, action }), attempt: lock }
+  expect tidied(scene) == forgotten_child(:whole_file)
+}
+
+test "tidying changes no answer" (seed: Int) {
+  var rng = random.new(seed)
+  scene = improviser.improvise(edit rng, draft_length)
+  tidy = tidied(scene)
+  expect model.is_playable(tidy.steps)
+  expect model.predict(tidy).outcome == model.predict(scene).outcome
+  expect Belief.all.all(belief => catches(tidy, belief) == catches(scene, belief))
+}
