@@ -78,8 +78,8 @@ pub fn Belief.correction(self) -> Str {
       lock, and that releases it for both.
       """
     :any_descriptor_unlocks => """
-      Each open makes a separate open file, and unlocking one leaves another's whole-file or open-
-      file lock in place, even within one process.
+      Each open makes a separate open file, and unlocking one leaves another's whole-file or
+      open-file lock in place, even within one process.
       """
     :exit_leaves_stale_lock => """
       Exiting closes all of a process's descriptors, which releases locks just as closing them by

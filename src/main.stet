@@ -1,53 +1,65 @@
 import cli
 import io
 import random
+import system
+import ./game
 import ./helper
 import ./improviser
 import ./model
 import ./stage { RealStage, Stage }
 
 // A game about Linux file locks, whose puzzles are acted out by real processes.
+// With no command, it plays.
+data Options {
+  puzzles: Count = 10,  // how many puzzles to play
+  seed: Int?,           // make up the same scenes as another run did
+  command: Command?,
+}
+
 type Command =
   | check(Check)  // compare the tutor's model with this machine, on random scenes
   | helper        // be one process in a scene (the tutor starts these itself)
 
 data Check {
   scenes: Count = 100,  // how many scenes to act out
-  seed: Int?,           // make up the same scenes again
 }
 
 type Count = Int where it >= 1, "has to be 1 or more"
 
-Command is cli.Cli
+Options is cli.Cli { command as "COMMAND" }
+Check is cli.Cli
 
 // These are longer than any puzzle, so that they reach more states.
 const checked_scene_length = 16
 
 fn main() -> u8 {
-  command = cli.read<Command>("whoholds") catch e { return cli.report(e) }
-  match command {
-    :check(options) => with Stage = RealStage {} { check(options) }
-    :helper => {
-      helper.serve()
-      0
-    }
+  options = cli.read<Options>("whoholds") catch e { return cli.report(e) }
+  with Stage = RealStage {} {
+    run(options) catch e { io.report(1, "whoholds: {system.unquoted_line("{e}")}") }
   }
 }
 
-fn check(options: Check) -> u8 {
+fn run(options: Options) -> u8 {
   seed = options.seed else Random.below(1_000_000)
+  match options.command {
+    none => game.play(options.puzzles, seed)
+    some(:check(wanted)) => if not check(wanted.scenes, seed) { return 1 }
+    some(:helper) => helper.serve()
+  }
+
+  0
+}
+
+// Returns whether they agreed on every scene.
+fn check(scene_count: Count, seed: Int) -> Bool {
   var rng = random.new(seed), agreed = 0
-  for _ in 0..options.scenes {
+  for _ in 0..scene_count {
     scene = improviser.improvise(edit rng, checked_scene_length)
-    match Stage.perform(scene) {
-      :performed(performance) => if performance.trace == model.predict(scene) { agreed += 1 }
-      :failed(why) => return io.report(1, "whoholds: {why}")
-      :timed_out | :canceled | :malformed => return io.report(1, "whoholds: interrupted")
-    }
+    if stage.perform(scene).trace == model.predict(scene) { agreed += 1 }
   }
 
   Console.print(
-    "The model and the real processes agreed on {agreed} of {options.scenes} scenes (seed {seed})."
+    "The model and the real processes agreed on {agreed} of {scene_count} scenes (seed {seed})."
   )
-  if agreed == options.scenes { 0 } else { 1 }
+  agreed == scene_count
 }

@@ -1,7 +1,7 @@
 // Acts a scene out with real processes, and records what they do. It never consults the model.
 import io
 import ./scene { Descriptor, Frame, Holding, Lock, Outcome, Role, Scene, Step, Trace }
-import ./troupe { Member, Troupe, unexpected, with_troupe }
+import ./troupe { Member, Mishap, Troupe, unexpected, with_troupe }
 
 pub data Performance { trace: Trace, actor_pids: Map<Role, Int>, newcomer_pid: Int }
 
@@ -9,6 +9,14 @@ pub port Stage {
   // The scene has to be playable. After :failed, don't start another, since one of the failures is
   // that this one's helpers weren't seen to end.
   perform(scene: Scene) within forever -> performed(Performance) | failed(Text)
+}
+
+pub fn perform(scene: Scene) -> Performance {
+  match Stage.perform(scene) {
+    :performed(performance) => performance
+    :failed(why) => fail Mishap { message: "couldn't act out a scene: {why}" }
+    :timed_out | :canceled | :malformed => fail Mishap { message: "a scene was interrupted" }
+  }
 }
 
 pub data RealStage {}

@@ -53,3 +53,6 @@ test "a long paragraph is wrapped, and indented under its lead" {
   expect lines.size >= 2 and lines.all(line => line.size <= 78)
   expect lines[0].starts_with("  - ") and lines[1].starts_with("    ")
 }
+
+// A line break in the source becomes a space, so one after a hyphen would split a word.
+expect not paragraph(each(Belief.all).correction()).contains("- ")

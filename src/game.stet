@@ -1,0 +1,107 @@
+// The game itself: show a puzzle, take a prediction, act the scene out, and teach from the result.
+import io
+import random
+import system
+import ./belief { Belief }
+import ./grading { Grade }
+import ./inventor
+import ./scene { Outcome, Scene }
+import ./stage
+import ./student { Student }
+import ./wording { paragraph }
+
+const help = """
+  Each puzzle is a short scene about one file, which is locked in three ways:
+
+    whole-file     flock(2)
+    process-owned  fcntl(2) with F_SETLK, the classic POSIX lock
+    open-file      fcntl(2) with F_OFD_SETLK
+
+  Every lock covers the whole file, and no call waits: a lock is granted or
+  refused at once. Every open is for reading and writing, and creates the file if
+  it's missing. Ann and Ben are unrelated processes, and so is the newcomer. A
+  process keeps running unless it's seen to exit.
+
+  Answer y if the newcomer gets its lock, or n if it's kept out. Type q to stop.
+
+  """
+
+const disagreement = """
+  This puzzle isn't graded, because the real processes didn't do what the tutor's model expected.
+  That can happen if the temporary folder isn't on a local disk. Try setting TMPDIR to one that is.
+  """
+
+// The same seed and the same answers give the same puzzles.
+pub fn play(puzzle_count: Int, seed: Int) {
+  var rng = random.new(seed), student = Student.new(), answered = List<Scene>()
+  io.write_stdout("Who Holds the Lock Now (seed {seed})\n\n{help}")
+
+  for number in 1..=puzzle_count {
+    puzzle = inventor.invent(edit rng, student.next_lesson(edit rng), answered)
+    io.write_stdout("\n=== Puzzle {number} of {puzzle_count} ===\n\n")
+    answer = ask_about(puzzle.scene) else break
+    answered.push(puzzle.scene)
+
+    performance = stage.perform(puzzle.scene)
+    io.write_stdout("\n{wording.replay(puzzle.scene, performance)}\n")
+    match grading.grade(puzzle.scene, answer, performance.trace) {
+      some(graded) => {
+        student.record(graded)
+        io.write_stdout(feedback(graded, student.suggestions(graded), puzzle.target))
+      }
+      none => io.write_stdout(paragraph(disagreement))
+    }
+  }
+
+  io.write_stdout("\n{summary(student, answered.size - student.grades.size)}")
+}
+
+// Returns none if the student quits, or their input ends.
+fn ask_about(scene: Scene) -> Outcome? {
+  io.write_stdout("{wording.puzzle(scene)}\n")
+  loop {
+    io.write_stdout("Does the newcomer get in? [y/n/?/q] ")
+    line = try io.read_stdin_line(system.no_limit)
+    match line.utf8_lossy().trim().lower_ascii() {
+      "y" | "yes" => return :gets_in
+      "n" | "no" => return :kept_out
+      "q" | "quit" => return none
+      "?" | "help" => io.write_stdout("\n{help}\n")
+      else => io.write_stdout("Type y or n, or ? for help, or q to stop.\n")
+    }
+  }
+}
+
+// A right answer gets only the true rule that the puzzle was about, and no talk of beliefs.
+fn feedback(graded: Grade, suggestions: [Belief], target: Belief) -> Text {
+  fact = "The newcomer {wording.outcome(graded.observed.outcome)}."
+  if graded.is_right() { return "Right! {fact}\n\n{paragraph(target.correction())}" }
+
+  var text = "Not quite. {fact}\n"
+  for rank, belief in suggestions {
+    if rank == 0 {
+      text.add("\n{paragraph("You may believe that {belief.statement()}.")}")
+      text.add(paragraph(belief.correction(), "In fact: "))
+    } else {
+      if rank == 1 {
+        text.add("\nYou'd give the same answer if you thought, wrongly, that:\n")
+      }
+
+      text.add(paragraph("{belief.statement()}.", "  - "))
+    }
+  }
+
+  text
+}
+
+fn summary(student: Student, ungraded: Int) -> Text {
+  var text = "=== You got {student.score()} of {student.grades.size} right ===\n"
+  if ungraded > 0 {
+    text.add("\n{ungraded.with_noun("puzzle", "puzzles")} couldn't be graded.\n")
+  }
+
+  suspects = student.suspects()
+  if not suspects.is_empty() { text.add("\nRules that are worth another look:\n") }
+  for belief in suspects { text.add(paragraph(belief.correction(), "  - ")) }
+  text
+}

@@ -1,0 +1,82 @@
+import system { FakeStdin, FakeStdout }
+import ./model
+import ./stage { Performance, Stage }
+import ./troupe { Mishap }
+
+// Does what the model predicts, except that it forgets the holdings in the scenes that it `spoils`.
+shared type FakeStage { spoils: List<Int> = [], scenes: List<Scene> = [] }
+
+FakeStage is Stage {
+  fn perform(edit self, scene: Scene) -> Stage.perform {
+    @scenes.push(scene)
+    var trace = model.predict(scene)
+    if @spoils.has(@scenes.size) {
+      for edit frame in trace.frames { frame.holdings = Set() }
+    }
+
+    :performed(Performance { trace, actor_pids: Map(), newcomer_pid: 1 })
+  }
+}
+
+with Stdout = FakeStdout.new()
+
+fn printed() -> Text { Stdout.out.utf8_lossy() }
+
+// With this seed, the first puzzle is the stray close, where the newcomer gets in.
+const seed = 5
+
+test "a right answer is praised, and no belief is suggested"
+    with Stage = FakeStage {}, Stdin = FakeStdin.new("y\n") {
+  play(1, seed)
+  expect printed().contains(wording.puzzle(Stage.scenes[0]))
+  expect printed().contains("Right! The newcomer gets in.\n\nA process loses")
+  expect not printed().contains("believe")
+  expect printed().ends_with("=== You got 1 of 1 right ===\n")
+}
+
+test "a wrong answer is explained, and the next puzzle is about the same belief"
+    with Stage = FakeStage {}, Stdin = FakeStdin.new("n\nn\n") {
+  play(2, seed)
+  expect printed()
+    .contains("Not quite. The newcomer gets in.\n\nYou may believe that a process-owned")
+  expect inventor.catches(Stage.scenes[1], :other_close_is_harmless)
+  expect Stage.scenes[1] != Stage.scenes[0]
+}
+
+test "a belief that's never cleared comes back in the summary"
+    with Stage = FakeStage {}, Stdin = FakeStdin.new("n\n") {
+  play(1, seed)
+  expect printed()
+    .contains("0 of 1 right ===\n\nRules that are worth another look:\n  - A process loses")
+}
+
+test "a puzzle that the processes disagree about counts for nothing"
+    with Stage = FakeStage { spoils: [1] }, Stdin = FakeStdin.new(each("y\n", "n\n")) {
+  play(1, seed)
+  expect printed().contains("This puzzle isn't graded")
+  expect not ["Right!", "Not quite", "believe"].any(words => printed().contains(words))
+  expect printed().ends_with("=== You got 0 of 0 right ===\n\n1 puzzle couldn't be graded.\n")
+}
+
+test "anything but an answer is asked again"
+    with Stage = FakeStage {},
+      Stdin = FakeStdin.new(concat(["\nmaybe\n", [255], "\n?\n YES \r\n"])) {
+  play(1, seed)
+  expect printed().count("Does the newcomer get in?") == 5
+  expect printed().count(help) == 2
+  expect printed().contains("Right!")
+}
+
+test "quitting or the end of input stops without acting the scene out"
+    with Stage = FakeStage {}, Stdin = FakeStdin.new(each("y\nq\ny\n", "y\n")) {
+  play(10, seed)
+  expect Stage.scenes.size == 1
+  expect printed().ends_with("=== You got 1 of 1 right ===\n")
+}
+
+test "no scene follows one that failed" with Stage = FakeStage {}, Stdin = FakeStdin.new("y\ny\n") {
+  Stage.perform.answer_next(each(:failed("no room"), :canceled, :timed_out, :malformed))
+  expect play(2, seed) fails Mishap { .. }
+  expect Stage.perform.calls.size == 1
+  expect not printed().contains("Right!")
+}
