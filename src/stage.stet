@@ -1,5 +1,6 @@
 // Acts a scene out with real processes, and records what they do. It never consults the model.
 import io
+import sockets
 import ./scene { Descriptor, Frame, Holding, Lock, Outcome, Role, Scene, Step, Trace }
 import ./troupe { Member, Mishap, Troupe, unexpected, with_troupe }
 
@@ -23,15 +24,27 @@ pub data RealStage {}
 
 pub RealStage is Stage {
   fn perform(self, scene: Scene) -> Stage.perform {
-    // Each scene has a folder of its own, so no other scene or game can reach its file.
-    performance = io.with_temp_folder(folder => {
-      with_troupe(folder, (edit troupe) => direct(edit troupe, scene))
-    }) catch e {
-      return :failed("{e}")
+    // A signal cancels the scene, so that it's cleared away before the signal ends the program.
+    (ending, signal) =
+      sockets.until_signal([:int, :term, :hup], 5s, () => perform_in_new_folder(scene))
+    if signal is some(received) {
+      Signals.exit_with_signal(received)
+      return :failed("it was interrupted")
     }
 
-    :performed(performance)
+    ending
   }
+}
+
+// Each scene has a folder of its own, so no other scene or game can reach its file.
+fn perform_in_new_folder(scene: Scene) -> Stage.perform {
+  performance = io.with_temp_folder(folder => {
+    with_troupe(folder, (edit troupe) => direct(edit troupe, scene))
+  }) catch e {
+    return :failed("{e}")
+  }
+
+  :performed(performance)
 }
 
 // Who is on the stage. `open_fds` has the running actors, and the kernel's number for each of their

@@ -1,0 +1,107 @@
+#!/usr/bin/env python3
+"""Nothing survives a scene however it ends, and a scene that goes wrong is never graded."""
+import glob, os, signal, subprocess, tempfile, time
+
+here = os.path.dirname(os.path.abspath(__file__))
+odd_flock = os.path.abspath("odd_flock.so")
+subprocess.run(["cc", "-shared", "-fPIC", "-o", odd_flock, f"{here}/odd_flock.c"], check=True)
+
+
+class Tutor:
+    def __init__(self, *arguments, oddity=None):
+        self.folder = tempfile.mkdtemp(dir=os.getcwd())
+        env = dict(os.environ, TMPDIR=self.folder)
+        if oddity:
+            env.update(LD_PRELOAD=odd_flock, ODD_FLOCK=oddity)
+        self.process = subprocess.Popen(
+            [os.environ["PROGRAM"], *arguments], env=env, stdin=subprocess.PIPE,
+            stdout=subprocess.PIPE, stderr=subprocess.PIPE,
+            preexec_fn=lambda: [signal.signal(each, signal.SIG_DFL) for each in STOPS])
+
+    def helpers(self):
+        """Every process that the tutor started, however it has been orphaned, has its TMPDIR."""
+        found = []
+        for path in glob.glob("/proc/[0-9]*/environ"):
+            try:
+                with open(path, "rb") as file:
+                    if f"TMPDIR={self.folder}".encode() in file.read().split(b"\0"):
+                        found.append(int(path.split("/")[2]))
+            except (FileNotFoundError, ProcessLookupError, PermissionError):
+                pass
+        return [pid for pid in found if pid != self.process.pid]
+
+    def expect_nothing_left(self):
+        assert self.helpers() == []
+        assert os.listdir(self.folder) == []
+
+    def await_prompt(self):
+        shown = b""
+        while not shown.endswith(b"[y/n/?/q] "):
+            more = os.read(self.process.stdout.fileno(), 65536)
+            assert more, shown
+            shown += more
+
+    def await_hang(self):
+        wait_until(lambda: glob.glob(f"{self.folder}/*/hanging"))
+        assert len(self.helpers()) >= 4
+
+    def finish(self, answers=""):
+        output, errors = self.process.communicate(answers.encode(), timeout=50)
+        return self.process.returncode, output.decode(), errors.decode()
+
+
+def wait_until(condition):
+    deadline = time.monotonic() + 30
+    while not condition():
+        assert time.monotonic() < deadline
+        time.sleep(0.01)
+
+
+STOPS = [signal.SIGINT, signal.SIGTERM, signal.SIGHUP]
+LONG_CHECK = ["check", "--scenes", "1000", "--seed", "1"]
+
+# This one takes ten seconds to give up, so it runs beside the rest.
+stuck = Tutor(*LONG_CHECK, oddity="hang")
+stuck.await_hang()
+
+# Between one scene and the next.
+tutor = Tutor("--puzzles", "30", "--seed", "1")
+for _ in range(30):
+    tutor.await_prompt()
+    tutor.expect_nothing_left()
+    os.write(tutor.process.stdin.fileno(), b"y\n")
+assert tutor.finish()[0] == 0
+tutor.expect_nothing_left()
+
+# A signal in the middle of a scene.
+for stop in STOPS:
+    tutor = Tutor(*LONG_CHECK, oddity="hang")
+    tutor.await_hang()
+    tutor.process.send_signal(stop)
+    assert tutor.process.wait(30) == -stop
+    tutor.expect_nothing_left()
+
+# A tutor that's killed can't remove its folder, but its helpers still end.
+tutor = Tutor(*LONG_CHECK, oddity="hang")
+tutor.await_hang()
+tutor.process.kill()
+tutor.process.wait(30)
+wait_until(lambda: tutor.helpers() == [])
+
+# A system call that fails.
+tutor = Tutor(*LONG_CHECK, oddity="fail")
+assert tutor.finish() == (1, "", "whoholds: couldn't act out a scene: lock: No locks available\n")
+tutor.expect_nothing_left()
+
+# A machine that doesn't behave like the model. With this seed, only the second puzzle uses flock.
+code, output, _ = Tutor("--puzzles", "2", "--seed", "5", oddity="pretend").finish("y\nn\n")
+second = output.split("=== Puzzle 2")[1]
+assert "flock(" in second and "isn't graded" in second, output
+assert "Right!" not in second and "Not quite" not in second, output
+assert code == 0 and output.endswith("1 of 1 right ===\n\n1 puzzle couldn't be graded.\n"), output
+assert Tutor("check", "--scenes", "20", "--seed", "1", oddity="pretend").finish()[0] == 1
+
+# A helper that never replies.
+code, _, errors = stuck.finish()
+assert code == 1 and "a helper didn't reply" in errors, errors
+stuck.expect_nothing_left()
