@@ -4,15 +4,26 @@ import ./model { World }
 import ./scene { Action, Descriptor, Kind, Lock, Mode, Role, Scene, Step }
 
 // The weights favor locking, since a scene with no lock has nothing to ask about.
-table Verb  | weight: F64 {
-  open      | 3.0
-  duplicate | 1.0
-  fork      | 1.5
-  lock      | 6.0
-  unlock    | 2.0
-  close     | 3.0
-  unlink    | 0.5
-  exit      | 1.5
+pub table Verb | weight: F64 {
+  open         | 3.0
+  duplicate    | 1.0
+  fork         | 1.5
+  lock         | 6.0
+  unlock       | 2.0
+  close        | 3.0
+  unlink       | 0.5
+  exit         | 1.5
+}
+
+pub table verb_of(action: Action) -> Verb {
+  :open(_)         => :open
+  :duplicate(_, _) => :duplicate
+  :fork(_)         => :fork
+  :lock(_, _)      => :lock
+  :unlock(_, _)    => :unlock
+  :close(_)        => :close
+  :unlink          => :unlink
+  :exit            => :exit
 }
 
 // Returns a playable scene of `length` steps, or fewer if all of its processes exit sooner.

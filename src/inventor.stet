@@ -2,7 +2,7 @@
 // then cuts that scene down to the steps that matter.
 import random { Rng }
 import ./belief { Belief }
-import ./improviser
+import ./improviser { Verb, verb_of }
 import ./model
 import ./scene { Action, Descriptor, Role, Scene, Step }
 import ./student { Lesson }
@@ -12,7 +12,7 @@ pub data Puzzle { scene: Scene, target: Belief }
 
 const draft_length = 12
 const max_length = 8
-const candidate_count = 8
+const candidate_count = 12
 
 // Makes a few candidates, and returns the best. `seen` has the scenes that it would rather not
 // repeat.
@@ -37,17 +37,38 @@ pub fn catches(scene: Scene, belief: Belief) -> Bool {
 }
 
 // What counts against a candidate, worst first. A scene that catches all of several suspected
-// beliefs can't tell the tutor which of them the student holds.
-fn flaws(scene: Scene, lesson: Lesson, seen: [Scene]) -> (Bool, Bool, Int) {
+// beliefs can't tell the tutor which of them the student holds. And one that retells an earlier
+// story with other locks can be answered from memory.
+fn flaws(scene: Scene, lesson: Lesson, seen: [Scene]) -> (Bool, Bool, Int, Bool) {
   catches_all = lesson.targets.all(belief => catches(scene, belief))
-  (seen.has(scene), catches_all, unused_opens(scene.steps))
+  is_retold = seen.any(earlier => story(earlier) == story(scene))
+  (seen.has(scene), catches_all, idle_steps(scene.steps), is_retold)
 }
 
-// Nobody is misled by a descriptor that's opened and never mentioned again.
-fn unused_opens(steps: [Step]) -> Int {
-  steps.count(step => {
-    step.action is :open(opened) and steps.count(other => mentioned(other.action).has(opened)) == 1
-  })
+// Who does what, leaving out which descriptors and locks.
+fn story(scene: Scene) -> List<(Role, Verb)> {
+  scene.steps.map(step => (step.role, verb_of(step.action)))
+}
+
+// Counts the steps that couldn't mislead anyone, and so make poor distractions.
+fn idle_steps(steps: [Step]) -> Int {
+  var count = 0
+  for at in 0..steps.size {
+    if is_idle(steps, at) { count += 1 }
+  }
+
+  count
+}
+
+fn is_idle(steps: [Step], at: Size) -> Bool {
+  step = steps[at]
+  earlier = steps[..at]
+  match step.action {
+    :open(opened) => not steps[at + 1..].any(later => mentioned(later.action).has(opened))
+    :unlock(_, _) | :close(_) | :unlink => not earlier.any(other => other.action is :lock(_, _))
+    :exit => not step.role.is_child and not earlier.any(other => other.role == step.role)
+    :duplicate(_, _) | :fork(_) | :lock(_, _) => false
+  }
 }
 
 fn draft(edit rng: Rng, target: Belief) -> Scene {

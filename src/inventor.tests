@@ -1,4 +1,4 @@
-import ./examples { ann, cal, exclusive_lock, forgotten_child }
+import ./examples { ann, ben, exclusive_lock, forgotten_child, locked_then, stray_close }
 
 test "there's a short, playable puzzle for every belief" {
   target = each(Belief.all)
@@ -24,6 +24,17 @@ test "a lesson that's repeated gets new scenes" {
     seen.push(scene)
   }
 }
+
+test "a follow-up tells another story, and not the last one with other locks" {
+  var rng = random.new(each(0..5))
+  earlier = stray_close(:process_owned)
+  lesson = Lesson { targets: [:other_close_is_harmless], distractions: 0 }
+  expect story(invent(edit rng, lesson, [earlier]).scene) != story(earlier)
+}
+
+expect idle_steps(forgotten_child(:whole_file).steps) == 0
+expect idle_steps(locked_then(:whole_file, [ann(:open(:b)), ben(:exit)]).steps) == 2
+expect idle_steps([ann(:open(:a)), ann(:unlock(:a, :whole_file)), ann(:close(:a))]) == 2
 
 test "a puzzle for several suspects tells them apart" {
   targets: List<Belief> = [:dies_with_its_taker, :first_close_releases, :any_close_releases]

@@ -1,6 +1,6 @@
 #!/usr/bin/env python3
 """Nothing survives a scene however it ends, and a scene that goes wrong is never graded."""
-import glob, os, signal, subprocess, tempfile, time
+import glob, os, re, signal, subprocess, tempfile, time
 
 here = os.path.dirname(os.path.abspath(__file__))
 odd_flock = os.path.abspath("odd_flock.so")
@@ -93,12 +93,19 @@ tutor = Tutor(*LONG_CHECK, oddity="fail")
 assert tutor.finish() == (1, "", "whoholds: couldn't act out a scene: lock: No locks available\n")
 tutor.expect_nothing_left()
 
-# A machine that doesn't behave like the model. With this seed, only the second puzzle uses flock.
-code, output, _ = Tutor("--puzzles", "2", "--seed", "5", oddity="pretend").finish("y\nn\n")
-second = output.split("=== Puzzle 2")[1]
-assert "flock(" in second and "isn't graded" in second, output
-assert "Right!" not in second and "Not quite" not in second, output
-assert code == 0 and output.endswith("1 of 1 right ===\n\n1 puzzle couldn't be graded.\n"), output
+# A machine where flock doesn't behave like the model, and the other locks do.
+code, output, _ = Tutor("--puzzles", "30", "--seed", "5", oddity="pretend").finish("y\n" * 30)
+ungraded = 0
+for puzzle in output.split("=== Puzzle")[1:]:
+    is_graded = "Right!" in puzzle or "Not quite" in puzzle
+    assert is_graded != ("isn't graded" in puzzle), puzzle
+    if re.search(r"flock\(fd\d, LOCK_(SH|EX)", puzzle):
+        assert not is_graded, puzzle
+    elif "flock(" not in puzzle:
+        assert is_graded, puzzle
+    ungraded += not is_graded
+assert code == 0 and 1 < ungraded < 30, output
+assert f"of {30 - ungraded} right ===\n\n{ungraded} puzzles couldn't be graded.\n" in output, output
 assert Tutor("check", "--scenes", "20", "--seed", "1", oddity="pretend").finish()[0] == 1
 
 # A helper that never replies.
