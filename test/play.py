@@ -1,0 +1,79 @@
+#!/usr/bin/env python3
+"""Plays whole games with no model at all, by making the very calls that each puzzle prints.
+
+So a perfect score shows that the puzzle on the screen is the one that's acted out and graded.
+"""
+import fcntl, multiprocessing, os, re, select, signal, struct, subprocess
+
+signal.signal(signal.SIGCHLD, signal.SIG_IGN)  # Nobody waits for the actors.
+
+CALLS = {
+    **vars(fcntl),
+    "open": lambda path: os.open(path, os.O_RDWR | os.O_CREAT),
+    "fcntl": lambda fd, command, mode: fcntl.fcntl(fd, command, struct.pack("h30x", mode)),
+    "dup": os.dup, "close": os.close, "unlink": os.unlink, "exit": os._exit,
+}
+
+
+def fork_actor(pipes, name, scope):
+    """The actor sends its process ID, and then says whether each call that it's sent succeeded."""
+    if os.fork() != 0:
+        return
+    try:
+        pipe = pipes[name][1]
+        pipe.send(os.getpid())
+        while pipe.poll(30):
+            call, child = pipe.recv()
+            try:
+                fork_actor(pipes, child, scope) if call == "fork()" else exec(call, scope)
+                pipe.send(True)
+            except BlockingIOError:
+                pipe.send(False)
+    finally:
+        os._exit(1)
+
+
+def newcomer_gets_in(puzzle):
+    pipes = {name: multiprocessing.Pipe() for name in ["Ann", "Ben", "Cal", "Dee", "newcomer"]}
+    pidfds = {}
+
+    def reply(name):
+        assert pipes[name][0].poll(30), puzzle
+        return pipes[name][0].recv()
+
+    def act(name, call, child=None):
+        pipes[name][0].send((call, child))
+        if call == "exit(0)":
+            assert select.select([pidfds[name]], [], [], 30)[0]
+            return os.close(pidfds.pop(name))
+        if call == "fork()":
+            pidfds[child] = os.pidfd_open(reply(child))
+        return reply(name)
+
+    for name in ["Ann", "Ben", "newcomer"]:
+        fork_actor(pipes, name, dict(CALLS))
+        pidfds[name] = os.pidfd_open(reply(name))
+    for name, words, call in re.findall(r"^  (?:\d\. (\w+))?(.+?)  +(\S.*)$", puzzle, re.MULTILINE):
+        succeeded = act(name or "newcomer", call, child=words.split()[-1])
+    for name in list(pidfds):
+        act(name, "exit(0)")
+    return succeeded
+
+
+def play(seed, count, is_honest):
+    """Returns the last screen. A student who isn't honest gives the wrong answer every time."""
+    tutor = subprocess.Popen([os.environ["PROGRAM"], f"--puzzles={count}", f"--seed={seed}"],
+                             stdin=subprocess.PIPE, stdout=subprocess.PIPE)
+    screen = ""
+    while more := os.read(tutor.stdout.fileno(), 65536):
+        screen += more.decode()
+        if screen.endswith("[y/n/?/q] "):
+            is_yes = newcomer_gets_in(screen.split("=== Puzzle")[1]) == is_honest
+            os.write(tutor.stdin.fileno(), b"y\n" if is_yes else b"n\n")
+            screen = ""
+    return screen
+
+
+for seed in [1, 2, 3]:
+    assert "You got 40 of 40 right" in play(seed, 40, is_honest=True)
+assert "You got 0 of 20 right" in play(4, 20, is_honest=False)
