@@ -6,7 +6,8 @@ import ./belief { Belief }
 import ./grading { Grade }
 import ./inventor
 import ./scene { Outcome, Scene }
-import ./stage
+import ./model
+import ./stage { Stage }
 import ./student { Student }
 import ./wording { paragraph }
 
@@ -33,14 +34,38 @@ const disagreement = """
 
 // The same seed and the same answers give the same puzzles.
 pub fn play(puzzle_count: Int, seed: Int) {
-  var rng = random.new(seed), student = Student.new(), answered = List<Scene>()
+  // What's graded is the scene that was asked about, the answer that was given, and what the stage
+  // reported of that same scene.
+  claim before grading.grade(scene, given, _) {
+    last ask_about(shown) returned typed and shown == scene and typed == given
+  }
+
+  claim before grading.grade(scene, _, observed) {
+    last Stage.perform(acted) returned :performed(reported)
+      and acted == scene
+      and reported.trace == observed
+  }
+
+  // The beliefs that are shown all predict the answer that they're shown for.
+  claim before feedback(graded, suggested, _) {
+    every belief in suggested {
+      model.believed_outcome(graded.scene, belief) == graded.answer
+    }
+  }
+
+  // No scene follows one that failed, whose helpers might not have ended.
+  claim before Stage.perform(_) {
+    every Stage.perform(_) returned ending { ending is :performed(_) }
+  }
+
+  var rng = random.new(seed), student = Student.new(), asked = List<Scene>()
   io.write_stdout("Who Holds the Lock Now (seed {seed})\n\n{help}")
 
   for number in 1..=puzzle_count {
-    puzzle = inventor.invent(edit rng, student.next_lesson(edit rng), answered)
+    puzzle = inventor.invent(edit rng, student.next_lesson(edit rng), asked)
     io.write_stdout("\n=== Puzzle {number} of {puzzle_count} ===\n\n")
     answer = ask_about(puzzle.scene) else break
-    answered.push(puzzle.scene)
+    asked.push(puzzle.scene)
 
     performance = stage.perform(puzzle.scene)
     io.write_stdout("\n{wording.replay(puzzle.scene, performance)}\n")
@@ -53,7 +78,7 @@ pub fn play(puzzle_count: Int, seed: Int) {
     }
   }
 
-  io.write_stdout("\n{summary(student, answered.size - student.grades.size)}")
+  io.write_stdout("\n{summary(student, asked.size - student.grades.size)}")
 }
 
 // Returns none if the student quits, or their input ends.

@@ -1,6 +1,5 @@
 import system { FakeStdin, FakeStdout }
-import ./model
-import ./stage { Performance, Stage }
+import ./stage { Performance }
 import ./troupe { Mishap }
 
 // Does what the model predicts, except that it forgets the holdings in the scenes that it `spoils`.

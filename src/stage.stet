@@ -38,6 +38,8 @@ pub RealStage is Stage {
 
 // Each scene has a folder of its own, so no other scene or game can reach its file.
 fn perform_in_new_folder(scene: Scene) -> Stage.perform {
+  claim if result is :performed(_) { with_troupe returned _ }
+
   performance = io.with_temp_folder(folder => {
     with_troupe(folder, (edit troupe) => direct(edit troupe, scene))
   }) catch e {

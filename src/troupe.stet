@@ -45,6 +45,9 @@ fn Member.seat(self) -> Int {
 // Lends `work` a new troupe that runs in `folder`. However the work ends, every helper is then
 // killed, and this only succeeds if they were all seen to be gone.
 pub fn with_troupe<T: Owned>(folder: Path, work: fn(edit Troupe) -> T fails Mishap) -> T {
+  claim after Troupe.start(_) returned _ { dismiss called }
+  claim if succeeds { dismiss returned _ }
+
   var troupe = Troupe.start(folder)
   answer = work(edit troupe) catch e {
     dismiss(troupe.launcher)
@@ -86,6 +89,12 @@ fn Troupe.start(folder: Path) -> Troupe {
 
 // A tree only counts as ended once all of its processes have, and their locks end with them.
 fn dismiss(launcher: exec.Child) {
+  claim exec.stop called
+  claim if succeeds {
+    (last exec.stop(_, _, _) returned stopped and stopped is not :timed_out)
+      or (last exec.wait_for_end(_) returned waited and waited is not :timed_out)
+  }
+
   var ending = exec.stop(launcher, :kill, 0s)
   if ending is :timed_out {
     ending = as_cleanup(() => tasks.limit_waits(patience, () => exec.wait_for_end(launcher)))
