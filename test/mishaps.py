@@ -1,13 +1,19 @@
 #!/usr/bin/env python3
 """Nothing survives a scene however it ends, and a scene that goes wrong is never graded."""
-import glob, os, re, signal, subprocess, tempfile, time
+import collections, contextlib, ctypes, glob, os, re, signal, subprocess, tempfile, time
 
 here = os.path.dirname(os.path.abspath(__file__))
 odd_flock = os.path.abspath("odd_flock.so")
 subprocess.run(["cc", "-shared", "-fPIC", "-o", odd_flock, f"{here}/odd_flock.c"], check=True)
 
+# Any helper that outlives its tutor becomes this script's child, where it can be found.
+PR_SET_CHILD_SUBREAPER = 36
+assert ctypes.CDLL(None).prctl(PR_SET_CHILD_SUBREAPER, 1, 0, 0, 0) == 0
+
 
 class Tutor:
+    pids = set()
+
     def __init__(self, *arguments, oddity=None):
         self.folder = tempfile.mkdtemp(dir=os.getcwd())
         env = dict(os.environ, TMPDIR=self.folder)
@@ -17,18 +23,21 @@ class Tutor:
             [os.environ["PROGRAM"], *arguments], env=env, stdin=subprocess.PIPE,
             stdout=subprocess.PIPE, stderr=subprocess.PIPE,
             preexec_fn=lambda: [signal.signal(each, signal.SIG_DFL) for each in STOPS])
+        Tutor.pids.add(self.process.pid)
 
     def helpers(self):
-        """Every process that the tutor started, however it has been orphaned, has its TMPDIR."""
-        found = []
-        for path in glob.glob("/proc/[0-9]*/environ"):
-            try:
-                with open(path, "rb") as file:
-                    if f"TMPDIR={self.folder}".encode() in file.read().split(b"\0"):
-                        found.append(int(path.split("/")[2]))
-            except (FileNotFoundError, ProcessLookupError, PermissionError):
-                pass
-        return [pid for pid in found if pid != self.process.pid]
+        """The living processes below this script, apart from the tutors and the others' helpers."""
+        children = collections.defaultdict(list)
+        for path in glob.glob("/proc/[0-9]*/stat"):
+            with contextlib.suppress(FileNotFoundError, ProcessLookupError), open(path, "rb") as file:
+                state, parent = file.read().rpartition(b")")[2].split()[:2]
+                if state != b"Z":
+                    children[int(parent)].append(int(path.split("/")[2]))
+        orphans = [pid for pid in children[os.getpid()] if pid not in Tutor.pids]
+        found = orphans + children[self.process.pid]
+        for pid in found:
+            found += children[pid]
+        return found
 
     def expect_nothing_left(self):
         assert self.helpers() == []
