@@ -12,3 +12,22 @@
 3. No lock or helper from one scene survives into the next.
 4. The puzzle that's acted out and graded is the one that I was shown.
 5. After a wrong answer, my next puzzle tests a belief that would explain it.
+
+## Other rules
+- Agreement covers every step: whether a lock was refused, who holds what, and whether a newcomer
+  would get in. A puzzle that isn't graded uses up its turn, and changes neither the score nor what
+  the tutor suspects.
+- A puzzle has at most eight steps. It doesn't say whether a lock in it is granted, since that's
+  part of the prediction.
+- Every puzzle is one that some mistaken belief gets wrong. The first new topics are the stray close
+  and the forgotten child, and later ones are drawn from the beliefs that have been tested least.
+- A belief is suspected until the student is right about a puzzle that it gets wrong. There's no new
+  topic while any is suspected, and the summary gives the true rule for each that still is.
+- If several beliefs fit an answer, the one with the most wrong answers over right ones comes first,
+  and the next puzzle tries to tell the leaders apart.
+- Every two right answers in a row allow one more distracting step, up to three. A follow-up has none.
+- `q`, or the end of the input, ends the game with its summary. The exit code is 0 whatever the score.
+- If a scene can't be acted out, or a helper is silent for ten seconds, the program stops with exit
+  code 1. `check` also exits with 1 if any scene disagrees.
+- SIGINT, SIGTERM and SIGHUP clear the scene away, and then end the program with no summary. After
+  SIGKILL the helpers and their locks still end, but the scene's folder is left.
