@@ -39,10 +39,11 @@ pub fn catches(scene: Scene, belief: Belief) -> Bool {
 // What counts against a candidate, worst first. A scene that catches all of several suspected
 // beliefs can't tell the tutor which of them the student holds. And one that retells an earlier
 // story with other locks can be answered from memory.
-fn flaws(scene: Scene, lesson: Lesson, seen: [Scene]) -> (Bool, Bool, Int, Bool) {
+fn flaws(scene: Scene, lesson: Lesson, seen: [Scene]) -> (Bool, Bool, Int, Bool, Int) {
   catches_all = lesson.targets.all(belief => catches(scene, belief))
   is_retold = seen.any(earlier => story(earlier) == story(scene))
-  (seen.has(scene), catches_all, idle_steps(scene.steps), is_retold)
+  unwanted_length = if lesson.distractions == 0 { scene.steps.size } else { 0 }
+  (seen.has(scene), catches_all, idle_steps(scene.steps), is_retold, unwanted_length)
 }
 
 // Who does what, leaving out which descriptors and locks.

@@ -15,6 +15,16 @@ test "with no distractions, every step matters" {
   expect shorter_versions(puzzle.scene, puzzle.target) == []
 }
 
+test "a beginner's first puzzles are as short as they can be" {
+  var rng = random.new(each(0..5))
+  lesson = Lesson {
+    targets: [each(:other_close_is_harmless, :dies_with_its_taker)],
+    distractions: 0,
+  }
+
+  expect invent(edit rng, lesson, []).scene.steps.size == 4
+}
+
 test "a lesson that's repeated gets new scenes" {
   var rng = random.new(3), seen = List<Scene>()
   for _ in 0..5 {
