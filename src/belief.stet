@@ -33,7 +33,7 @@ pub fn Belief.statement(self) -> Str {
     :child_inherits_process_lock => "a child inherits its parent's process-owned locks"
     :only_taker_unlocks => "only the process that took a lock can unlock it"
     :any_descriptor_unlocks => """
-      a process can release any lock that it took through any of its descriptors for the file
+      unlocking any descriptor for a file drops every lock of that kind that the process took on it
       """
     :exit_leaves_stale_lock => "a process that exits without unlocking leaves its lock behind"
     :all_kinds_conflict => "a lock of one kind keeps out locks of every kind"

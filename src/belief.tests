@@ -4,7 +4,7 @@ import ./examples {
   stray_close,
 }
 import ./model
-import ./scene { Kind, Scene }
+import ./scene { Kind, Scene, Step }
 
 // The kinds of lock for which the belief gives the wrong answer.
 fn errs(belief: Belief, scene_for: fn(Kind) -> Scene) -> List<Kind> {
@@ -52,6 +52,24 @@ test "beliefs about unlocking" {
     ann(:unlock(:a, kind)),
   ]))
   expect twice == Kind.all
+}
+
+// Ann takes a shared lock through each of two opens, and then unlocks the second.
+fn second_unlocked(kind: Kind, rest: [Step]) -> Scene {
+  steps: List<Step> = [
+    ann(:open(:a)),
+    ann(:lock(:a, shared_lock(kind))),
+    ann(:open(:b)),
+    ann(:lock(:b, shared_lock(kind))),
+    ann(:unlock(:b, kind)),
+  ]
+
+  Scene { steps: steps + rest, attempt: exclusive_lock(kind) }
+}
+
+test "an unlock that's believed to reach other opens' locks still releases its own" {
+  expect errs(:any_descriptor_unlocks, kind => second_unlocked(kind, [ann(:close(:a))])) == []
+  expect errs(:any_descriptor_unlocks, kind => second_unlocked(kind, [])) == of_the_open_file
 }
 
 fn against_process_owned(kind: Kind) -> Scene {

@@ -165,9 +165,10 @@ fn World.lock(edit self, handle: Handle, lock: Lock) -> Bool {
 }
 
 fn World.unlock(edit self, handle: Handle, kind: Kind) {
-  at = @locks.find_where(held => held.lock.kind == kind and @may_unlock(handle, held)) else return
-  @locks[at].depth -= 1
-  if @locks[at].depth == 0 { _ = @locks.remove(at) }
+  match @locks.find_where(held => handle.controls(held, kind) and held.depth > 1) {
+    some(at) => @locks[at].depth -= 1
+    none => @locks = @locks.filter(held => held.lock.kind != kind or not @may_unlock(handle, held))
+  }
 }
 
 fn World.may_unlock(self, handle: Handle, held: HeldLock) -> Bool {
