@@ -36,6 +36,29 @@ test "beliefs about children and exits" {
   expect errs(:exit_leaves_stale_lock, kind => locked_then(kind, [ann(:exit)])) == Kind.all
 }
 
+test "an exit is believed to leave behind only a lock that's held at the time" {
+  locked_later = errs(:exit_leaves_stale_lock, kind => {
+    lock = exclusive_lock(kind)
+    steps: List<Step> = [
+      ann(:open(:a)),
+      ann(:fork(:cal)),
+      cal(:exit),
+      ann(:lock(:a, lock)),
+      ann(:close(:a)),
+    ]
+    Scene { steps, attempt: lock }
+  })
+
+  expect locked_later == []
+
+  inherited = errs(:exit_leaves_stale_lock, kind => locked_then(kind, [
+    ann(:fork(:cal)),
+    ann(:close(:a)),
+    cal(:exit),
+  ]))
+  expect inherited == of_the_open_file
+}
+
 test "beliefs about unlocking" {
   by_child =
     errs(:only_taker_unlocks, kind => locked_then(kind, [ann(:fork(:cal)), cal(:unlock(:a, kind))]))

@@ -7,8 +7,12 @@ import ./scene { Descriptor, Frame, Holding, Kind, Lock, Outcome, Role, Scene, S
 // after the descriptor that opened it. `file` counts the unlinks that came before that.
 data Handle { role: Role, descriptor: Descriptor, opening: Descriptor, file: Int }
 
-// `depth` is only above 1 for someone who believes that locks nest.
-data HeldLock { lock: Lock, taker: Handle, depth: Int = 1 }
+data HeldLock {
+  lock: Lock,
+  taker: Handle,
+  depth: Int = 1,          // Only above 1 for someone who believes that locks nest.
+  is_stale: Bool = false,  // Whether it's believed that an exit left it behind.
+}
 
 pub type World {
   belief: Belief?,
@@ -184,6 +188,7 @@ fn World.close(edit self, handle: Handle) {
 
 // `closed` has already been removed from the handles.
 fn World.is_released_by_close(self, held: HeldLock, closed: Handle) -> Bool {
+  if held.is_stale { return false }
   if held.lock.kind is :process_owned {
     return if @believes(:other_close_is_harmless) {
       closed == held.taker
@@ -204,9 +209,15 @@ fn World.unlink(edit self) {
 
 fn World.exit(edit self, role: Role) {
   @exited.push(role)
-  if @believes(:exit_leaves_stale_lock) { return }
+  handles = @handles.filter(handle => handle.role == role)
+  if @believes(:exit_leaves_stale_lock) {
+    for edit held in @locks {
+      if handles.any(handle => handle.owns(held)) { held.is_stale = true }
+    }
+  }
+
   if @believes(:dies_with_its_taker) { @locks.retain(held => held.taker.role != role) }
-  for handle in @handles.filter(each => each.role == role) { @close(handle) }
+  for handle in handles { @close(handle) }
 }
 
 // Whether the kernel takes a call through this handle to come from the lock's owner.
