@@ -21,6 +21,9 @@
   part of the prediction.
 - Every puzzle is one that some mistaken belief gets wrong. The first new topics are the stray close
   and the forgotten child, and later ones are drawn from the beliefs that have been tested least.
+- A belief about the process or the descriptor that took a lock predicts nothing about a scene in
+  which a second one takes that lock too. Nor does the belief that locks nest, if a lock changes its
+  mode. Such a scene neither suggests the belief nor clears it.
 - A belief is suspected until the student is right about a puzzle that it gets wrong. There's no new
   topic while any is suspected, and the summary gives the true rule for each that still is.
 - If several beliefs fit an answer, the one with the most wrong answers over right ones comes first,

@@ -6,11 +6,12 @@ import ./examples {
 import ./model
 import ./scene { Kind, Scene, Step }
 
-// The kinds of lock for which the belief gives the wrong answer.
+// The kinds of lock for which the belief gives the wrong answer. It has to give one for each.
 fn errs(belief: Belief, scene_for: fn(Kind) -> Scene) -> List<Kind> {
   Kind.all.filter(kind => {
     scene = scene_for(kind)
-    model.believed_outcome(scene, belief) != model.predict(scene).outcome
+    believed = model.believed_outcome(scene, belief) else panic("the belief gives an answer")
+    believed != model.predict(scene).outcome
   })
 }
 
@@ -116,4 +117,42 @@ test "no belief is wrong about simply locking, and then closing or unlocking" {
   expect errs(belief, kind => locked_then(kind, [])) == []
   expect errs(belief, kind => locked_then(kind, [ann(:close(:a))])) == []
   expect errs(belief, kind => locked_then(kind, [ann(:unlock(:a, kind))])) == []
+}
+
+fn without_an_answer(scene: Scene) -> List<Belief> {
+  Belief.all.filter(belief => model.believed_outcome(scene, belief) is none)
+}
+
+test "a belief about who took a lock gives no answer once two have taken it" {
+  kind = each(Kind.whole_file, :open_file)
+  by_child = locked_then(kind, [ann(:fork(:cal)), cal(:lock(:a, exclusive_lock(kind))), ann(:exit)])
+  expect without_an_answer(by_child) == [
+    :dies_with_its_taker,
+    :first_close_releases,
+    :any_close_releases,
+    :only_taker_unlocks,
+    :any_descriptor_unlocks,
+  ]
+}
+
+test "a belief about which descriptor took a lock gives no answer once two have taken it" {
+  kind = each(Kind.all)
+  by_duplicate = locked_then(kind, [
+    ann(:duplicate(:a, :b)),
+    ann(:lock(:b, exclusive_lock(kind))),
+    ann(:close(:a)),
+  ])
+  belief: Belief = if kind is :process_owned {
+    :other_close_is_harmless
+  } else {
+    :first_close_releases
+  }
+
+  expect without_an_answer(by_duplicate) == [belief]
+}
+
+test "a belief in nesting gives no answer once a lock has changed its mode" {
+  kind = each(Kind.all)
+  expect without_an_answer(locked_then(kind, [ann(:lock(:a, exclusive_lock(kind)))])) == []
+  expect without_an_answer(locked_then(kind, [ann(:lock(:a, shared_lock(kind)))])) == [:locks_nest]
 }

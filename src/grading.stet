@@ -26,7 +26,7 @@ pub fn Grade.is_right(self) -> Bool { @answer == @observed.outcome }
 
 // Whether someone who held the belief would have got this puzzle wrong.
 pub fn Grade.tests(self, belief: Belief) -> Bool {
-  model.believed_outcome(@scene, belief) != @observed.outcome
+  model.believed_outcome(@scene, belief) is some(believed) and believed != @observed.outcome
 }
 
 // Whether the answer was wrong, and is the one that the belief predicts.

@@ -1,4 +1,4 @@
-import ./examples { forgotten_child, stray_close }
+import ./examples { ann, cal, exclusive_lock, forgotten_child, locked_then, stray_close }
 
 test "an answer is right if it's what the real processes did" {
   scene = stray_close(:process_owned)
@@ -9,6 +9,14 @@ test "an answer is right if it's what the real processes did" {
 
   explanations = Belief.all.filter(belief => graded.is_explained_by(belief))
   expect explanations == if answer is :gets_in { [] } else { [:other_close_is_harmless] }
+}
+
+test "a belief that gives no answer is neither tested nor an explanation" {
+  retaken = cal(:lock(:a, exclusive_lock(:whole_file)))
+  scene = locked_then(:whole_file, [ann(:fork(:cal)), retaken, ann(:exit)])
+  graded = grade(scene, each(Outcome.all), model.predict(scene)) else panic("they agree")
+  expect not graded.tests(:dies_with_its_taker)
+  expect not graded.is_explained_by(:dies_with_its_taker)
 }
 
 test "any difference between the model and the real processes leaves a puzzle ungraded" {

@@ -33,7 +33,8 @@ pub fn invent(edit rng: Rng, lesson: Lesson, seen: [Scene]) -> Puzzle {
 
 // Whether someone who held the belief would get the scene wrong.
 pub fn catches(scene: Scene, belief: Belief) -> Bool {
-  model.believed_outcome(scene, belief) != model.predict(scene).outcome
+  model.believed_outcome(scene, belief) is some(believed)
+    and believed != model.predict(scene).outcome
 }
 
 // What counts against a candidate, worst first. A scene that catches all of several suspected

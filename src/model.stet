@@ -23,6 +23,7 @@ pub type World {
   used_descriptors: List<Descriptor> = [],
   forked: List<Role> = [],
   exited: List<Role> = [],
+  is_unsettled: Bool = false,  // Whether two people with the belief could disagree by now.
 }
 
 pub fn World.new(belief: Belief? = none) -> World { World { belief } }
@@ -39,10 +40,12 @@ pub fn predict(scene: Scene) -> Trace {
   Trace { frames, outcome: world.outcome(scene.attempt) }
 }
 
-// Returns the answer of someone who holds this belief, and is right about everything else.
-pub fn believed_outcome(scene: Scene, belief: Belief) -> Outcome {
+// Returns the answer of someone who holds this belief, and is right about everything else. It's
+// none if the belief's words can be applied to the scene in more than one way.
+pub fn believed_outcome(scene: Scene, belief: Belief) -> Outcome? {
   var world = World.new(belief)
   for step in scene.steps { _ = world.apply(step) }
+  if world.is_unsettled { return none }
   world.outcome(scene.attempt)
 }
 
@@ -159,6 +162,7 @@ fn World.lock(edit self, handle: Handle, lock: Lock) -> Bool {
 
   match @locks.find_where(held => handle.controls(held, lock.kind)) {
     some(at) => {
+      if @is_unsettled_by_retaking(@locks[at], handle, lock) { @is_unsettled = true }
       @locks[at].lock = lock
       if @believes(:locks_nest) { @locks[at].depth += 1 }
     }
@@ -166,6 +170,21 @@ fn World.lock(edit self, handle: Handle, lock: Lock) -> Bool {
   }
 
   true
+}
+
+// A belief about the process or the descriptor that took a lock doesn't say which counts, once a
+// second has taken it too. Nor does a belief in nesting say what becomes of a change of mode.
+fn World.is_unsettled_by_retaking(self, held: HeldLock, handle: Handle, lock: Lock) -> Bool {
+  belief = @belief else return false
+  match belief {
+    :other_close_is_harmless => lock.kind is :process_owned and handle != held.taker
+    :first_close_releases => lock.kind is not :process_owned and handle != held.taker
+    :dies_with_its_taker | :any_close_releases | :only_taker_unlocks | :any_descriptor_unlocks =>
+      handle.role != held.taker.role
+    :locks_nest => lock != held.lock
+    :guards_the_name | :child_inherits_process_lock | :exit_leaves_stale_lock | :all_kinds_conflict
+      | :kinds_never_conflict | :shared_keeps_all_out | :refused_upgrade_keeps_lock => false
+  }
 }
 
 fn World.unlock(edit self, handle: Handle, kind: Kind) {
