@@ -25,18 +25,24 @@ pub fn Belief.statement(self) -> Str {
       a process-owned lock lasts until the descriptor that took it is closed
       """
     :dies_with_its_taker => "a lock always ends when the process that took it exits"
-    :guards_the_name => "a lock guards the file's name"
+    :guards_the_name => """
+      locks go by the file's name, so a new file with that name counts as the same file
+      """
     :first_close_releases => "a lock always ends when the descriptor that took it is closed"
     :any_close_releases => """
       closing any descriptor for a file drops every kind of lock that the process took on it
       """
-    :child_inherits_process_lock => "a child inherits its parent's process-owned locks"
+    :child_inherits_process_lock => """
+      a child inherits its own copy of each of its parent's process-owned locks
+      """
     :only_taker_unlocks => "only the process that took a lock can unlock it"
     :any_descriptor_unlocks => """
       unlocking any descriptor for a file drops every lock of that kind that the process took on it
       """
     :exit_leaves_stale_lock => "a process that exits without unlocking leaves its lock behind"
-    :all_kinds_conflict => "a lock of one kind keeps out locks of every kind"
+    :all_kinds_conflict => """
+      locks of different kinds get in each other's way, just as locks of one kind do
+      """
     :kinds_never_conflict => "locks of different kinds never get in each other's way"
     :shared_keeps_all_out => "a shared lock keeps out other shared locks"
     :locks_nest => "a lock that's taken twice has to be unlocked twice"

@@ -156,3 +156,37 @@ test "a belief in nesting gives no answer once a lock has changed its mode" {
   expect without_an_answer(locked_then(kind, [ann(:lock(:a, exclusive_lock(kind)))])) == []
   expect without_an_answer(locked_then(kind, [ann(:lock(:a, shared_lock(kind)))])) == [:locks_nest]
 }
+
+// The next three tests each hold a belief to a part of its words that the textbook scene leaves
+// out.
+test "a new file with the same name is believed to be the same file, even to a close" {
+  old_file_closed = errs(:guards_the_name, kind => {
+    lock = exclusive_lock(kind)
+    steps: List<Step> = [
+      ann(:open(:a)),
+      ann(:unlink),
+      ann(:open(:b)),
+      ann(:lock(:b, lock)),
+      ann(:close(:a)),
+    ]
+    Scene { steps, attempt: lock }
+  })
+
+  expect old_file_closed == [:process_owned]
+}
+
+test "a child's inherited lock is believed to be its own copy, which its parent can't unlock" {
+  parent_unlocks = errs(:child_inherits_process_lock, kind => locked_then(kind, [
+    ann(:fork(:cal)),
+    ann(:unlock(:a, kind)),
+  ]))
+  expect parent_unlocks == [:process_owned]
+}
+
+test "shared locks of different kinds are believed to get along, as those of one kind do" {
+  against_flock = errs(:all_kinds_conflict, kind => {
+    Scene { ..both_shared(kind), attempt: shared_lock(:whole_file) }
+  })
+
+  expect against_flock == []
+}
