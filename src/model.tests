@@ -1,7 +1,11 @@
+import random
+import ./believer { Believer, Reading }
 import ./examples {
   ann, ben, cal, exclusive_lock, forgotten_child, locked_then, refused_upgrade, shared_lock,
   stray_close,
 }
+import ./improviser
+import ./scene { Action, Mode }
 
 // The kinds of lock for which the newcomer gets in.
 fn lets_in(scene_for: fn(Kind) -> Scene) -> List<Kind> {
@@ -62,3 +66,83 @@ expect not is_playable([ann(:exit), ann(:open(:a))])
 expect not is_playable([cal(:open(:a))])
 expect not is_playable([ann(:fork(:ben))])
 expect not is_playable([ann(:open(:a)), ann(:unlink), ann(:unlink)])
+
+const attempts: List<Lock> = Kind.all.flat_map(kind => Mode.all.map(mode => Lock { kind, mode }))
+
+// A world, beside a believer for each reading of its belief.
+type Comparison { world: World, believers: List<Believer>, steps: List<Step> = [] }
+
+fn Comparison.new(belief: Belief?) -> Comparison {
+  believers = Reading.all.map(reading => Believer.new(belief, reading))
+  Comparison { world: World.new(belief), believers }
+}
+
+// The world has to answer as all of the believers do, unless a lock that was taken twice has left
+// it unsettled.
+fn Comparison.follow(edit self, step: Step) {
+  @steps.push(step)
+  is_granted = @world.apply(step)
+  for edit believer in @believers {
+    is_thought_granted = believer.follow(step)
+    agrees = if @world.is_unsettled {
+      @world.belief is not none and believer.has_seen_two_takings
+    } else {
+      is_thought_granted == is_granted
+        and attempts.all(attempt => @world.outcome(attempt) == believer.answer(attempt))
+    }
+
+    if not agrees {
+      panic("{believer.reading} of {[@world.belief]} differs after {@steps}")
+    }
+  }
+}
+
+const beliefs_and_truth: List<Belief?> = Belief.all.map(belief => some(belief)) + [none]
+
+test "on long scenes, the model answers as a student who goes by a belief's words" {
+  belief = each(beliefs_and_truth)
+  var rng = random.new(1)
+  for _ in 0..1000 {
+    scene = improviser.improvise(edit rng, 16)
+    var comparison = Comparison.new(belief)
+    for step in scene.steps { comparison.follow(step) }
+
+    answer = comparison.believers[0].answer(scene.attempt)
+    match belief {
+      none => expect predict(scene).outcome == answer
+      some(held) => expect believed_outcome(scene, held)
+        == if comparison.world.is_unsettled { none } else { some(answer) }
+    }
+  }
+}
+
+// Follows every way to go on with up to `count` of the steps, and returns how many there were.
+fn Comparison.follow_every(self, steps: [Step], count: Size) -> Int {
+  if count == 0 { return 0 }
+  steps.filter(step => @world.allows(step)).sum(step => {
+    var next = copy self
+    next.follow(step)
+    1 + next.follow_every(steps, count - 1)
+  })
+}
+
+// All that Ann and her child can do with two descriptors and one kind of lock.
+fn small_steps(kind: Kind) -> List<Step> {
+  var actions: List<Action> = [:open(:b), :duplicate(:a, :b), :fork(:cal), :unlink, :exit]
+  for descriptor in [Descriptor.a, :b] {
+    for mode in Mode.all { actions.push(:lock(descriptor, Lock { kind, mode })) }
+    actions.extend([:unlock(descriptor, kind), :close(descriptor)])
+  }
+
+  actions.flat_map(action => [ann(action), cal(action)])
+}
+
+test "on every small scene, the model answers as a student who goes by a belief's words" {
+  kind = each(Kind.all)
+  var comparison = Comparison.new(each(beliefs_and_truth))
+  comparison.follow(ann(:open(:a)))
+  expect comparison.follow_every(small_steps(kind), 4) > 5000
+
+  comparison.follow(ann(:lock(:a, shared_lock(kind))))
+  expect comparison.follow_every(small_steps(kind), 4) > 5000
+}
