@@ -190,3 +190,28 @@ test "shared locks of different kinds are believed to get along, as those of one
 
   expect against_flock == []
 }
+
+// The heart of each belief's statement, and of its correction.
+table key_phrases(belief: Belief) -> (Str, Str) {
+  :other_close_is_harmless     => ("lasts until the descriptor", "as soon as it closes any")
+  :dies_with_its_taker         => ("that took it exits", "keeps it alive")
+  :guards_the_name             => ("go by the file's name", "not on its name")
+  :first_close_releases        => ("always ends when the descriptor", "only once every")
+  :any_close_releases          => ("drops every kind of lock", "dropped by just any close")
+  :child_inherits_process_lock => ("inherits its own copy", "never a process-owned lock")
+  :only_taker_unlocks          => ("only the process that took", "either can unlock")
+  :any_descriptor_unlocks      => ("unlocking any descriptor", "a separate open file")
+  :exit_leaves_stale_lock      => ("leaves its lock behind", "Exiting closes all")
+  :all_kinds_conflict          => ("kinds get in each other's way", "never see each other")
+  :kinds_never_conflict        => ("kinds never get in", "conflict with each other")
+  :shared_keeps_all_out        => ("keeps out other shared", "Any number of shared")
+  :locks_nest                  => ("unlocked twice", "aren't counted")
+  :refused_upgrade_keeps_lock  => ("keeps its shared one", "a refusal leaves nothing")
+}
+
+test "each belief has its own statement and correction, and not another's" {
+  belief = each(Belief.all)
+  (stated, corrected) = key_phrases(belief)
+  expect Belief.all.filter(other => other.statement().contains(stated)) == [belief]
+  expect Belief.all.filter(other => other.correction().contains(corrected)) == [belief]
+}
