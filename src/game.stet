@@ -53,6 +53,27 @@ pub fn play(puzzle_count: Int, seed: Int) {
     }
   }
 
+  // After a wrong answer, the next puzzle catches a belief that predicts that answer.
+  claim before ask_about(next) {
+    if grades_given().last() is some(latest) and latest.answer != latest.observed.outcome {
+      any belief in Belief.all {
+        model.believed_outcome(latest.scene, belief) == latest.answer
+          and inventor.catches(next, belief)
+      }
+    }
+  }
+
+  // Every puzzle is invented for the lesson that was just chosen, from all of the grades so far.
+  claim before ask_about(next) {
+    last inventor.invent returned puzzle and puzzle.scene == next
+  }
+
+  claim before inventor.invent(_, lesson, _) {
+    last Student.next_lesson returned chosen and chosen == lesson
+  }
+
+  claim before Student.next_lesson(student, _) { identical(student.grades, grades_given()) }
+
   // No scene follows one that failed, whose helpers might not have ended.
   claim before Stage.perform(_) {
     every Stage.perform(_) returned ending { ending is :performed(_) }
@@ -62,6 +83,11 @@ pub fn play(puzzle_count: Int, seed: Int) {
   io.write_stdout("Who Holds the Lock Now (seed {seed})\n\n{help}")
 
   for number in 1..=puzzle_count {
+    invariant identical(student.grades, grades_given())
+    invariant if student.grades.last() is some(latest) and not latest.is_right() {
+      any belief in Belief.all { latest.is_explained_by(belief) }
+    }
+
     puzzle = inventor.invent(edit rng, student.next_lesson(edit rng), asked)
     io.write_stdout("\n=== Puzzle {number} of {puzzle_count} ===\n\n")
     answer = ask_about(puzzle.scene) else break
@@ -79,6 +105,11 @@ pub fn play(puzzle_count: Int, seed: Int) {
   }
 
   io.write_stdout("\n{summary(student, asked.size - student.grades.size)}")
+}
+
+// Every grade that this game has given so far, in order.
+spec fn grades_given() -> [Grade] {
+  grading.grade.calls.filter_map(call => call.result else none)
 }
 
 // Returns none if the student quits, or their input ends.

@@ -42,6 +42,41 @@ test "a wrong answer is explained, and the next puzzle is about the same belief"
   expect Stage.scenes[1] != Stage.scenes[0]
 }
 
+// Each answer is a y or an n.
+fn typed(answers: Str) -> FakeStdin {
+  FakeStdin.new(answers.chars.map(answer => "{answer}\n").join(""))
+}
+
+fn meaning(answer: u8) -> Outcome {
+  if answer == 'y' { :gets_in } else { :kept_out }
+}
+
+// The beliefs that give this answer, if it's wrong.
+fn explanations(scene: Scene, answer: Outcome) -> List<Belief> {
+  if answer == model.predict(scene).outcome { return [] }
+  Belief.all.filter(belief => model.believed_outcome(scene, belief) == answer)
+}
+
+const mixed_answers = "nyyyyyyyynyyyyyynyynyyynyyynyyyyyn"
+
+test "all through a game, a wrong answer is followed up, even past a puzzle that isn't graded"
+    with Stage = FakeStage { spoils: [2, 9, 10, 20] }, Stdin = typed(mixed_answers) {
+  play(mixed_answers.size, each(1057, 1, 2))
+  var to_follow_up = List<Belief>(), follow_ups = 0
+  for at, scene in Stage.scenes {
+    if not to_follow_up.is_empty() {
+      expect to_follow_up.any(belief => inventor.catches(scene, belief))
+      follow_ups += 1
+    }
+
+    if not Stage.spoils.has(at + 1) {
+      to_follow_up = explanations(scene, meaning(mixed_answers[at]))
+    }
+  }
+
+  expect follow_ups >= 10
+}
+
 test "a belief that's never cleared comes back in the summary"
     with Stage = FakeStage {}, Stdin = FakeStdin.new("n\n") {
   play(1, seed)
