@@ -58,7 +58,8 @@ pub fn play(puzzle_count: Int, seed: Int) {
     if grades_given().last() is some(latest) and latest.answer != latest.observed.outcome {
       any belief in Belief.all {
         model.believed_outcome(latest.scene, belief) == latest.answer
-          and inventor.catches(next, belief)
+          and model.believed_outcome(next, belief) is some(believed)
+          and believed != model.predict(next).outcome
       }
     }
   }

@@ -18,6 +18,7 @@ const candidate_count = 12
 // repeat.
 pub fn invent(edit rng: Rng, lesson: Lesson, seen: [Scene]) -> Puzzle {
   claim lesson.targets.has(result.target) and catches(result.scene, result.target)
+  claim result.scene.steps.size <= 8
 
   var candidates = List<Puzzle>()
   while candidates.size < candidate_count {

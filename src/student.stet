@@ -52,6 +52,14 @@ pub fn Student.suspects(self) -> List<Belief> {
     }
   }
 
+  // A belief that explains a wrong answer is suspected until a later puzzle tests it.
+  claim every belief in Belief.all {
+    result.has(belief) == any at in 0..@grades.size {
+      @grades[at].is_explained_by(belief)
+        and every later in at + 1..@grades.size { not @grades[later].tests(belief) }
+    }
+  }
+
   @likeliest_first(Belief.all.filter(belief => @is_suspected_of(belief)))
 }
 
@@ -82,6 +90,14 @@ pub fn Student.next_lesson(self, edit rng: Rng) -> Lesson {
     not result.targets.is_empty()
       and every belief in result.targets { latest.is_explained_by(belief) }
   }
+
+  // There's no new topic while any belief is suspected, and a follow-up has no distractions.
+  claim if not @suspects().is_empty() {
+    result.distractions == 0 and every belief in result.targets { @suspects().has(belief) }
+  }
+
+  // There's always something to ask about.
+  claim not result.targets.is_empty()
 
   just_suggested: List<Belief> = if @grades.last() is some(latest) {
     @suggestions(latest)
