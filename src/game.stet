@@ -53,6 +53,28 @@ pub fn play(puzzle_count: Int, seed: Int) {
     }
   }
 
+  // Each grade is put on the screen, with just the beliefs that were picked for it, in their order.
+  claim if succeeds {
+    after grading.grade returned some(graded) { feedback(graded) called }
+  }
+
+  claim before feedback(graded, _, target) {
+    grades_given().last() == graded and graded.tests(target)
+  }
+
+  claim before Student.suggestions(student, _) { identical(student.grades, grades_given()) }
+  claim before feedback(graded, suggested, _) {
+    last Student.suggestions(_, asked_about) returned picked
+      and asked_about == graded
+      and picked == suggested
+  }
+
+  claim after feedback returned text { io.write_stdout(text) called }
+
+  // Nothing else puts a belief into words.
+  claim never uses Belief.statement except [feedback]
+  claim never uses Belief.correction except [feedback, summary]
+
   // After a wrong answer, the next puzzle catches a belief that predicts that answer.
   claim before ask_about(next) {
     if grades_given().last() is some(latest) and latest.answer != latest.observed.outcome {
@@ -131,11 +153,26 @@ fn ask_about(scene: Scene) -> Outcome? {
 
 // A right answer gets only the true rule that the puzzle was about, and no talk of beliefs.
 fn feedback(graded: Grade, suggestions: [Belief], target: Belief) -> Text {
+  claim if graded.answer == graded.observed.outcome {
+    result.bytes
+      == "Right! The newcomer {wording.outcome(graded.answer)}.\n\n".bytes
+        + paragraph(target.correction()).bytes
+  }
+
+  // The first belief is named with its own correction, and the rest are listed. No other appears.
+  claim if graded.answer != graded.observed.outcome {
+    result.bytes
+      == "Not quite. The newcomer {wording.outcome(graded.observed.outcome)}.\n".bytes
+        + naming(suggestions)
+  }
+
   fact = "The newcomer {wording.outcome(graded.observed.outcome)}."
   if graded.is_right() { return "Right! {fact}\n\n{paragraph(target.correction())}" }
 
   var text = "Not quite. {fact}\n"
   for rank, belief in suggestions {
+    invariant text.bytes == "Not quite. {fact}\n".bytes + naming(suggestions[..rank])
+
     if rank == 0 {
       text.add("\n{paragraph("You may believe that {belief.statement()}.")}")
       text.add(paragraph(belief.correction(), "In fact: "))
@@ -149,6 +186,18 @@ fn feedback(graded: Grade, suggestions: [Belief], target: Belief) -> Text {
   }
 
   text
+}
+
+// What the screen should say of the beliefs that explain a wrong answer.
+spec fn naming(beliefs: [Belief]) -> [u8] {
+  first = beliefs.first() else return []
+  named = "\n".bytes
+    + paragraph("You may believe that {first.statement()}.").bytes
+    + paragraph(first.correction(), "In fact: ").bytes
+  if beliefs.size == 1 { return named }
+  named
+    + "\nYou'd give the same answer if you thought, wrongly, that:\n".bytes
+    + beliefs[1..].flat_map(other => paragraph("{other.statement()}.", "  - ").bytes)
 }
 
 fn summary(student: Student, ungraded: Int) -> Text {

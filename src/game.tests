@@ -77,6 +77,40 @@ test "all through a game, a wrong answer is followed up, even past a puzzle that
   expect follow_ups >= 10
 }
 
+fn on_one_line(text: Str) -> Text { text.words().list().join(" ") }
+
+// The beliefs whose words are on the screen, after `lead`.
+fn shown_after(screen: Str, lead: Str, words: fn(Belief) -> Text) -> List<Belief> {
+  Belief.all.filter(belief => on_one_line(screen).contains(on_one_line("{lead}{words(belief)}")))
+}
+
+test "all through a game, the beliefs on the screen are those that give the answer"
+    with Stage = FakeStage {}, Stdin = typed(mixed_answers) {
+  play(mixed_answers.size, each(1057, 1, 2))
+  output = printed()
+  screens = output.cut_text("=== You got").0.split_text("=== Puzzle").list()
+  var screens_with_a_list = 0
+  for at, scene in Stage.scenes {
+    screen = screens[at + 1]
+    expected = explanations(scene, meaning(mixed_answers[at]))
+    expect shown_after(screen, "", belief => belief.statement()) == expected
+    expect screen.contains("Right!") == expected.is_empty()
+
+    named = shown_after(screen, "You may believe that ", belief => belief.statement())
+    expect named.size == min(expected.size, 1)
+    expect shown_after(screen, "In fact: ", belief => belief.correction()) == named
+
+    listed = shown_after(screen, "- ", belief => belief.statement())
+    expect listed == expected.filter(belief => not named.has(belief))
+    if not listed.is_empty() { screens_with_a_list += 1 }
+
+    [corrected] = shown_after(screen, "", belief => belief.correction()) else panic("{screen}")
+    expect inventor.catches(scene, corrected)
+  }
+
+  expect screens_with_a_list > 0
+}
+
 test "a belief that's never cleared comes back in the summary"
     with Stage = FakeStage {}, Stdin = FakeStdin.new("n\n") {
   play(1, seed)
