@@ -71,6 +71,13 @@ pub fn play(puzzle_count: Int, seed: Int) {
 
   claim after feedback returned text { io.write_stdout(text) called }
 
+  // Every answer goes on to be graded, and the game ends by printing a summary of all the grades.
+  claim before ask_about(_) { grading.grade.calls.size == ask_about.calls.size }
+  claim before summary(student, _) { identical(student.grades, grades_given()) }
+  claim if succeeds {
+    last summary returned text and last io.write_stdout(text) returned _
+  }
+
   // Nothing else puts a belief into words.
   claim never uses Belief.statement except [feedback]
   claim never uses Belief.correction except [feedback, summary]
@@ -127,7 +134,7 @@ pub fn play(puzzle_count: Int, seed: Int) {
     }
   }
 
-  io.write_stdout("\n{summary(student, asked.size - student.grades.size)}")
+  io.write_stdout(summary(student, asked.size - student.grades.size))
 }
 
 // Every grade that this game has given so far, in order.
@@ -137,6 +144,11 @@ spec fn grades_given() -> [Grade] {
 
 // Returns none if the student quits, or their input ends.
 fn ask_about(scene: Scene) -> Outcome? {
+  // No answer is read until this scene is on the screen.
+  claim before io.read_stdin_line(_) {
+    any io.write_stdout(text) returned _ { text == wording.puzzle(scene).bytes + ['\n'] }
+  }
+
   io.write_stdout("{wording.puzzle(scene)}\n")
   loop {
     io.write_stdout("Does the newcomer get in? [y/n/?/q] ")
@@ -201,13 +213,36 @@ spec fn naming(beliefs: [Belief]) -> [u8] {
 }
 
 fn summary(student: Student, ungraded: Int) -> Text {
-  var text = "=== You got {student.score()} of {student.grades.size} right ===\n"
+  // It has the score, and the true rule for each belief that's still suspected, and for no other.
+  claim result.bytes
+    == "\n=== You got {student.score()} of {student.grades.size} right ===\n".bytes
+      + (if ungraded > 0 {
+        "\n{ungraded.with_noun("puzzle", "puzzles")} couldn't be graded.\n".bytes
+      } else {
+        []
+      })
+      + reviewing(student.suspects())
+
+  var text = "\n=== You got {student.score()} of {student.grades.size} right ===\n"
   if ungraded > 0 {
     text.add("\n{ungraded.with_noun("puzzle", "puzzles")} couldn't be graded.\n")
   }
 
-  suspects = student.suspects()
-  if not suspects.is_empty() { text.add("\nRules that are worth another look:\n") }
+  text + review(student.suspects())
+}
+
+fn review(suspects: [Belief]) -> Text {
+  claim result.bytes == reviewing(suspects)
+
+  if suspects.is_empty() { return "" }
+  var text = "\nRules that are worth another look:\n"
   for belief in suspects { text.add(paragraph(belief.correction(), "  - ")) }
   text
+}
+
+// What the summary should say of the beliefs that are still suspected.
+spec fn reviewing(beliefs: [Belief]) -> [u8] {
+  if beliefs.is_empty() { return [] }
+  "\nRules that are worth another look:\n".bytes
+    + beliefs.flat_map(belief => paragraph(belief.correction(), "  - ").bytes)
 }

@@ -19,7 +19,11 @@ pub fn Student.new() -> Student { Student {} }
 
 pub fn Student.record(edit self, take graded: Grade) { @grades.push(graded) }
 
-pub fn Student.score(self) -> Int { @grades.count(graded => graded.is_right()) }
+pub fn Student.score(self) -> Int {
+  claim result == @grades.count(graded => graded.answer == model.predict(graded.scene).outcome)
+
+  @grades.count(graded => graded.is_right())
+}
 
 // The beliefs to suggest for an answer, with the one that best fits all the answers so far first.
 pub fn Student.suggestions(self, graded: Grade) -> List<Belief> {
