@@ -6,5 +6,7 @@ limits src/main.stet
   may edit $TMPDIR, /tmp
   may run /proc/self/exe helper *
   only src/helper may use src/kernel.Kernel
+  // The stage and its helpers can't copy from the model, or their agreement would mean nothing.
+  only src/main, src/game, src/grading, src/student, src/inventor, src/improviser may use src/model.stet
 
 foreign src/kernel trusted

@@ -7,6 +7,7 @@ import ./helper
 import ./improviser
 import ./model
 import ./stage { RealStage, Stage }
+import ./troupe
 
 // A game about Linux file locks, whose puzzles are acted out by real processes.
 // With no command, it plays.
@@ -32,6 +33,10 @@ Check is cli.Cli
 // These are longer than any puzzle, so that they reach more states.
 const checked_scene_length = 16
 
+// The tutor starts processes only through `with_troupe`, which also stops them. A helper forks
+// too, but its children are in the tree that's stopped.
+claim never uses programs except [troupe.with_troupe, helper.serve]
+
 fn main() -> u8 {
   options = cli.read<Options>("whoholds") catch e { return cli.report(e) }
   with Stage = RealStage {} {
@@ -40,6 +45,11 @@ fn main() -> u8 {
 }
 
 fn run(options: Options) -> u8 {
+  // Under no command does a scene follow one that failed, whose helpers might not have ended.
+  claim before Stage.perform(_) {
+    every Stage.perform(_) returned ending { ending is :performed(_) }
+  }
+
   seed = options.seed else Random.below(1_000_000)
   match options.command {
     none => game.play(options.puzzles, seed)

@@ -24,6 +24,8 @@ pub data RealStage {}
 
 pub RealStage is Stage {
   fn perform(self, scene: Scene) -> Stage.perform {
+    claim if result is :performed(_) { with_troupe returned _ }
+
     // A signal cancels the scene, so that it's cleared away before the signal ends the program.
     (ending, signal) =
       sockets.until_signal([:int, :term, :hup], 5s, () => perform_in_new_folder(scene))

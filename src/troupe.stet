@@ -48,6 +48,10 @@ pub fn with_troupe<T: Owned>(folder: Path, work: fn(edit Troupe) -> T fails Mish
   claim after Troupe.start(_) returned _ { dismiss called }
   claim if succeeds { dismiss returned _ }
 
+  // What's stopped is the process that was started, as a whole tree.
+  claim before exec.start(_, options) { options.group is :tree(_) }
+  claim after exec.start returned :started(launcher) { exec.stop(launcher) called }
+
   var troupe = Troupe.start(folder)
   answer = work(edit troupe) catch e {
     dismiss(troupe.launcher)
@@ -89,7 +93,7 @@ fn Troupe.start(folder: Path) -> Troupe {
 
 // A tree only counts as ended once all of its processes have, and their locks end with them.
 fn dismiss(launcher: exec.Child) {
-  claim exec.stop called
+  claim exec.stop(launcher, :kill) called
   claim if succeeds {
     (last exec.stop(_, _, _) returned stopped and stopped is not :timed_out)
       or (last exec.wait_for_end(_) returned waited and waited is not :timed_out)
