@@ -9,6 +9,20 @@ test "there's a short, playable puzzle for every belief" {
   expect puzzle.scene.steps[0] == ann(:open(:a))
 }
 
+test "whatever the seed and the suspects, the puzzle can be played" (
+  seed: Int,
+  first: Belief,
+  second: Belief,
+  distractions: Distractions,
+) {
+  set_time_limit(120s)
+  var rng = random.new(seed)
+  puzzle = invent(edit rng, Lesson { targets: [first, second], distractions }, [])
+  expect model.is_playable(puzzle.scene.steps)
+}
+
+type Distractions = Int where 0 <= it <= 3
+
 test "with no distractions, every step matters" {
   var rng = random.new(each(0..5))
   puzzle = invent(edit rng, Lesson { targets: [:dies_with_its_taker], distractions: 0 }, [])
