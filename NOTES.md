@@ -5,6 +5,8 @@
   `fcntl(F_OFD_SETLK)`. The last two can also lock a range of bytes. The spec doesn't mention
   ranges, so every lock here covers the whole file.
 - The spec doesn't say whether the tutor remembers a student. It doesn't: each game starts afresh.
+- The spec doesn't say what a belief predicts where its words fit a scene in two ways, as "the
+  process that took it" does once two processes have. It's taken to predict nothing there.
 
 ## Rules that must always hold
 1. I'm only graded on a puzzle if the tutor's model and the real processes agree about it.
@@ -24,6 +26,8 @@
 - A belief about the process or the descriptor that took a lock predicts nothing about a scene in
   which a second one takes that lock too. Nor does the belief that locks nest, if a lock changes its
   mode. Such a scene neither suggests the belief nor clears it.
+- For a belief, a child's inherited descriptor is a copy, and not the one that took its parent's
+  lock. An exit is believed to leave behind any lock that the process holds, even an inherited one.
 - A belief is suspected until the student is right about a puzzle that it gets wrong. There's no new
   topic while any is suspected, and the summary gives the true rule for each that still is.
 - If several beliefs fit an answer, the one with the most wrong answers over right ones comes first,

@@ -48,23 +48,45 @@ Each scene runs in a new folder under `$TMPDIR` or /tmp. That should be on a loc
 network file systems have other locking rules.
 
 ## What's proved
-- A puzzle is graded if, and only if, what was reported of the real processes equals the model's
-  prediction at every step. The report is of the scene that was asked about.
-- Every belief that's picked for a suggestion predicts the answer that the student gave. A right
-  answer gets none, and a wrong one gets all that predict it. Each belief that's picked for the
-  closing summary predicts one of the student's wrong answers.
-- After a wrong answer that some belief explains, the next puzzle is aimed at such a belief. That
-  the belief really gets the new puzzle wrong is checked on every call.
-- Whether a scene's work succeeds or fails, the tutor then asks the system to stop its helpers. The
-  scene only counts as performed if the wait for their end didn't time out, and the game starts no
-  scene after one that failed.
+In this list, what a belief predicts is what the tutor's model works out for it.
+
+- **Grading.** A puzzle is graded if, and only if, what was reported of the real processes equals
+  the model's prediction at every step. The report is of the scene that was printed before the
+  answer was read. The closing score counts the right answers among all of the grades.
+- **Suggestions.** After a wrong answer, the tutor prints all of the beliefs that predict it, and no
+  others. The rule under "In fact:" corrects the belief that's named above it. A right answer gets
+  no belief, only the true rule for one that would have got the puzzle wrong.
+- **The next puzzle.** After a wrong answer, the game's next puzzle is one that's got wrong by a
+  belief that predicts that answer. Every lesson is chosen from all of the grades so far, and there's
+  no new topic while a belief is suspected.
+- **The summary.** A belief is suspected from a wrong answer that it predicts until a right answer
+  to a puzzle that it gets wrong. The summary prints the true rule for just those beliefs.
+- **Helpers.** The tutor starts each scene's helpers as one process tree, and starts nothing else.
+  Whether the scene's work succeeds or fails, it then asks the system to kill that tree. The scene
+  only counts as performed if the wait for its end didn't time out, and neither the game nor `check`
+  starts a scene after one that failed.
+
+The proofs are about runs that don't panic, and the parts about printing assume that output can be
+written.
+
+## What's checked on every call
+The search for a puzzle isn't proved. A scene is only asked once it's been checked that the lesson's
+belief gets it wrong, and that it has at most eight steps.
 
 ## What's only tested
 - That the model matches Linux, on 900 random scenes (test/agreement.sh), and that a helper takes
   the lock that it's asked for (test/helper.py). The system calls are in C, in src/kernel.c, which
   no proof or limit covers.
-- That stopping the helpers really leaves no process or folder, and so no lock. That's tried between
-  scenes, and after a failed call, a stuck helper and a signal (test/mishaps.py).
-- That the puzzle on the screen is the one that's graded. A separate player makes the printed calls
-  itself, and has to get every answer right (test/play.py).
-- That each belief predicts what its words say, that a puzzle is found for each, and the wording.
+- That each belief predicts what its words say. The model is compared with a plain student who's
+  written from those words (src/believer.tests), after every step of 1,000 random scenes, and of
+  every scene of up to five steps by Ann and a child, with two descriptors and one kind of lock.
+  Both are our own reading of the English.
+- That killing the tree really leaves no process, and so no lock, and that the folder is removed.
+  That's tried between scenes, and after a failed call, a stuck helper and a signal
+  (test/mishaps.py).
+- That the printed calls are those of the scene that's acted out, and that y and n mean what they
+  say. A separate player makes the printed calls itself, and has to get every answer right
+  (test/play.py).
+- That a playable puzzle is found for each belief, which of several beliefs comes first, and which
+  new topic is chosen.
+- The wording of steps, replays and beliefs, and that wrapping a paragraph keeps its words.
