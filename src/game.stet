@@ -73,6 +73,10 @@ pub fn play(puzzle_count: Int, seed: Int) {
 
   // Every answer goes on to be graded, and the game ends by printing a summary of all the grades.
   claim before ask_about(_) { grading.grade.calls.size == ask_about.calls.size }
+  claim before summary(_, _) {
+    if last ask_about returned some(_) { grading.grade.calls.size == ask_about.calls.size }
+  }
+
   claim before summary(student, _) { identical(student.grades, grades_given()) }
   claim if succeeds {
     last summary returned text and last io.write_stdout(text) returned _
@@ -113,6 +117,7 @@ pub fn play(puzzle_count: Int, seed: Int) {
   io.write_stdout("Who Holds the Lock Now (seed {seed})\n\n{help}")
 
   for number in 1..=puzzle_count {
+    invariant grading.grade.calls.size == ask_about.calls.size
     invariant identical(student.grades, grades_given())
     invariant if student.grades.last() is some(latest) and not latest.is_right() {
       any belief in Belief.all { latest.is_explained_by(belief) }

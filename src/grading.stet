@@ -26,10 +26,16 @@ pub fn Grade.is_right(self) -> Bool { @answer == @observed.outcome }
 
 // Whether someone who held the belief would have got this puzzle wrong.
 pub fn Grade.tests(self, belief: Belief) -> Bool {
+  claim result == any wrong in Outcome.all {
+    wrong != model.predict(@scene).outcome and model.believed_outcome(@scene, belief) == wrong
+  }
+
   model.believed_outcome(@scene, belief) is some(believed) and believed != @observed.outcome
 }
 
 // Whether the answer was wrong, and is the one that the belief predicts.
 pub fn Grade.is_explained_by(self, belief: Belief) -> Bool {
+  claim result == (@tests(belief) and @answer != model.predict(@scene).outcome)
+
   not @is_right() and model.believed_outcome(@scene, belief) == @answer
 }
