@@ -99,6 +99,10 @@ fn dismiss(launcher: exec.Child) {
       or (last exec.wait_for_end(_) returned waited and waited is not :timed_out)
   }
 
+  // No helper is left. Each has the reply pipe open for as long as it lives, so that has to have
+  // been read to its end.
+  claim if succeeds { last net.Conn.next(_) returned none }
+
   var ending = exec.stop(launcher, :kill, 0s)
   if ending is :timed_out {
     ending = as_cleanup(() => tasks.limit_waits(patience, () => exec.wait_for_end(launcher)))
