@@ -36,5 +36,7 @@
 - `q`, or the end of the input, ends the game with its summary. The exit code is 0 whatever the score.
 - If a scene can't be acted out, or a helper is silent for ten seconds, the program stops with exit
   code 1. `check` also exits with 1 if any scene disagrees.
+- If a helper is still alive ten seconds after its scene was killed, as one that a debugger holds
+  may be, the program stops with exit code 1 and doesn't grade that puzzle. The helper is left.
 - SIGINT, SIGTERM and SIGHUP clear the scene away, and then end the program with no summary. After
   SIGKILL the helpers and their locks still end, but the scene's folder is left.

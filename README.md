@@ -63,8 +63,8 @@ In this list, what a belief predicts is what the tutor's model works out for it.
   to a puzzle that it gets wrong. The summary prints the true rule for just those beliefs.
 - **Helpers.** The tutor starts each scene's helpers as one process tree, and starts nothing else.
   Whether the scene's work succeeds or fails, it then asks the system to kill that tree. The scene
-  only counts as performed if the wait for its end didn't time out, and neither the game nor `check`
-  starts a scene after one that failed.
+  only counts as performed if the wait for its end didn't time out, and the pipe that the helpers
+  reply on has closed. Neither the game nor `check` starts a scene after one that failed.
 
 The proofs are about runs that don't panic, and the parts about printing assume that output can be
 written.
@@ -81,9 +81,9 @@ belief gets it wrong, and that it has at most eight steps.
   written from those words (src/believer.tests), after every step of 1,000 random scenes, and of
   every scene of up to five steps by Ann and a child, with two descriptors and one kind of lock.
   Both are our own reading of the English.
-- That killing the tree really leaves no process, and so no lock, and that the folder is removed.
-  That's tried between scenes, and after a failed call, a stuck helper and a signal
-  (test/mishaps.py).
+- That a closed reply pipe really means that no helper is left, and so no lock, and that the folder
+  is removed. That's tried between scenes, and after a failed call, a stuck helper and a signal
+  (test/mishaps.py), and with a helper that outlives the kill (test/survivors.py).
 - That the printed calls are those of the scene that's acted out, and that y and n mean what they
   say. A separate player makes the printed calls itself, and has to get every answer right
   (test/play.py).

@@ -28,7 +28,7 @@ pub Mishap is Shown {
 pub type Troupe {
   launcher: exec.Child,
   requests: List<net.Conn>,  // In order of `Member.seat`.
-  replies: net.ConnId,
+  replies: net.Conn,
   lines: streams.LineReader,
 }
 
@@ -54,25 +54,27 @@ pub fn with_troupe<T: Owned>(folder: Path, work: fn(edit Troupe) -> T fails Mish
 
   var troupe = Troupe.start(folder)
   answer = work(edit troupe) catch e {
-    dismiss(troupe.launcher)
+    dismiss(edit troupe)
     fail e
   }
 
-  dismiss(troupe.launcher)
+  dismiss(edit troupe)
   answer
 }
 
 fn Troupe.start(folder: Path) -> Troupe {
   var read_ends = List<net.Conn>(), requests = List<net.Conn>()
   for _ in 0..seat_count {
-    :ok(read_end, write_end) = Exec.pipe() else fail Mishap { message: "couldn't make a pipe" }
+    (read_end, write_end) = pipe()
     read_ends.push(read_end)
     requests.push(write_end)
   }
 
+  // With `output: :pipe`, waiting for the launcher could close `replies` before `dismiss` reads it.
+  (replies, helpers_output) = pipe()
   options = exec.Start {
     input: :conn(read_ends[Member.launcher.seat()].id()),
-    output: :pipe,
+    output: :conn(helpers_output.id()),
     error: :inherit,
     extra_fds: read_ends.map(read_end => read_end.id()),
     first_extra_fd: first_request_fd,
@@ -87,13 +89,19 @@ fn Troupe.start(folder: Path) -> Troupe {
     :failed(cause) => fail Mishap { message: "couldn't start a helper: {cause}" }
   }
 
-  replies = Exec.stream(launcher, :output) else panic("the output is a pipe")
   Troupe { launcher, requests, replies, lines: streams.LineReader.new(system.no_limit) }
 }
 
-// A tree only counts as ended once all of its processes have, and their locks end with them.
-fn dismiss(launcher: exec.Child) {
-  claim exec.stop(launcher, :kill) called
+// Returns the read end and the write end.
+fn pipe() -> (net.Conn, net.Conn) {
+  :ok(read_end, write_end) = Exec.pipe() else fail Mishap { message: "couldn't make a pipe" }
+  (read_end, write_end)
+}
+
+// Kills the helpers, and waits until they're gone. The tree's end doesn't show that: its tracker
+// gives up on a process that's slow to die, and may itself have been killed.
+fn dismiss(edit troupe: Troupe) {
+  claim exec.stop(troupe.launcher, :kill) called
   claim if succeeds {
     (last exec.stop(_, _, _) returned stopped and stopped is not :timed_out)
       or (last exec.wait_for_end(_) returned waited and waited is not :timed_out)
@@ -101,16 +109,18 @@ fn dismiss(launcher: exec.Child) {
 
   // No helper is left. Each has the reply pipe open for as long as it lives, so that has to have
   // been read to its end.
-  claim if succeeds { last net.Conn.next(_) returned none }
+  claim if succeeds { last net.Conn.next(troupe.replies) returned none }
 
-  var ending = exec.stop(launcher, :kill, 0s)
-  if ending is :timed_out {
-    ending = as_cleanup(() => tasks.limit_waits(patience, () => exec.wait_for_end(launcher)))
-  }
+  _ = exec.stop(troupe.launcher, :kill, 0s)
+  troupe.requests.clear()  // A helper that the kill missed exits when its input ends.
+  as_cleanup(() => tasks.limit_waits(patience, () => {
+    if exec.wait_for_end(troupe.launcher) is :timed_out { fail still_running() }
+    while (troupe.replies.next() catch _ { fail still_running() }) is not none {}
+  }))
+}
 
-  if ending is :timed_out {
-    fail Mishap { message: "the helpers were killed, but haven't ended" }
-  }
+fn still_running() -> Mishap {
+  Mishap { message: "the helpers were killed, but haven't ended" }
 }
 
 // Returns the child's process ID.

@@ -102,6 +102,12 @@ tutor = Tutor(*LONG_CHECK, oddity="fail")
 assert tutor.finish() == (1, "", "whoholds: couldn't act out a scene: lock: No locks available\n")
 tutor.expect_nothing_left()
 
+# Helpers that all die in the middle of a scene. The runtime may log a line of its own about that.
+tutor = Tutor(*LONG_CHECK, oddity="die")
+code, output, errors = tutor.finish()
+assert (code, output) == (1, "") and errors.endswith("scene: the helpers ended too soon\n"), errors
+tutor.expect_nothing_left()
+
 # A machine where flock doesn't behave like the model, and the other locks do.
 code, output, _ = Tutor("--puzzles", "30", "--seed", "5", oddity="pretend").finish("y\n" * 30)
 ungraded = 0

@@ -1,6 +1,7 @@
 // Preloaded by the scripts here, to make flock misbehave in the way that ODD_FLOCK names.
 #include <errno.h>
 #include <fcntl.h>
+#include <signal.h>
 #include <stdio.h>
 #include <stdlib.h>
 #include <string.h>
@@ -35,6 +36,7 @@ int flock(int fd, int operation) {
   const char *oddity = getenv("ODD_FLOCK");
   if (strcmp(oddity, "pretend") == 0) return 0;
   if (strcmp(oddity, "fail") == 0) return errno = ENOLCK, -1;
+  if (strcmp(oddity, "die") == 0) return kill(0, SIGKILL);  // The helpers have their own group.
   if (strcmp(oddity, "linger") == 0) return linger(fd, operation);
 
   // Hang with the lock held, after leaving a child that's in a session of its own.
