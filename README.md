@@ -53,6 +53,8 @@ In this list, what a belief predicts is what the tutor's model works out for it.
 - **Grading.** A puzzle is graded if, and only if, what was reported of the real processes equals
   the model's prediction at every step. The report is of the scene that was printed before the
   answer was read. The closing score counts the right answers among all of the grades.
+- **The replay.** Before a puzzle is graded, or found not to be gradable, the tutor prints a replay
+  that's made from that same report.
 - **Suggestions.** After a wrong answer, the tutor prints all of the beliefs that predict it, and no
   others. The rule under "In fact:" corrects the belief that's named above it. A right answer gets
   no belief, only the true rule for one that would have got the puzzle wrong.

@@ -46,6 +46,21 @@ pub fn play(puzzle_count: Int, seed: Int) {
       and reported.trace == observed
   }
 
+  // Before a puzzle is graded, its replay is on the screen, and that's of what the stage reported.
+  claim before wording.replay(scene, shown) {
+    last Stage.perform(acted) returned :performed(reported)
+      and acted == scene
+      and reported.trace == shown.trace
+  }
+
+  claim before grading.grade(scene, _, observed) {
+    last wording.replay(replayed, shown) returned text
+      and replayed == scene
+      and shown.trace == observed
+      and last io.write_stdout(printed) returned _
+      and printed == ['\n'] + text.bytes + ['\n']
+  }
+
   // The beliefs that are shown all predict the answer that they're shown for.
   claim before feedback(graded, suggested, _) {
     every belief in suggested {

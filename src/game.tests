@@ -126,6 +126,13 @@ test "a puzzle that the processes disagree about counts for nothing"
   expect printed().ends_with("=== You got 0 of 0 right ===\n\n1 puzzle couldn't be graded.\n")
 }
 
+test "the replay shows what the processes did, even if the model expected something else"
+    with Stage = FakeStage { spoils: each([], [1]) }, Stdin = FakeStdin.new("y\n") {
+  play(1, seed)
+  holder = if Stage.spoils.is_empty() { "Ann: exclusive process-owned" } else { "nobody" }
+  expect on_one_line(printed()).contains("3. Ann locks fd1 {holder} is kept out")
+}
+
 test "anything but an answer is asked again"
     with Stage = FakeStage {},
       Stdin = FakeStdin.new(concat(["\nmaybe\n", [255], "\n?\n YES \r\n"])) {
