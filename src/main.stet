@@ -60,10 +60,23 @@ fn run(options: Options) -> u8 {
   0
 }
 
-// Returns whether they agreed on every scene.
+// Returns whether the model and the real processes agreed at every step of every scene.
 fn check(scene_count: Count, seed: Int) -> Bool {
+  claim if succeeds {
+    Stage.perform.calls.size == scene_count
+      and result
+        == every Stage.perform(scene) returned ending {
+          ending is :performed(reported) and reported.trace == model.predict(scene)
+        }
+  }
+
   var rng = random.new(seed), agreed = 0
-  for _ in 0..scene_count {
+  for done in 0..scene_count {
+    invariant (agreed == done)
+      == every Stage.perform(acted) returned ending {
+        ending is :performed(reported) and reported.trace == model.predict(acted)
+      }
+
     scene = improviser.improvise(edit rng, checked_scene_length)
     if stage.perform(scene).trace == model.predict(scene) { agreed += 1 }
   }
