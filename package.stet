@@ -6,7 +6,9 @@ limits src/main.stet
   may edit $TMPDIR, /tmp
   may run /proc/self/exe helper *
   only src/helper may use src/kernel.Kernel
-  // The stage and its helpers can't copy from the model, or their agreement would mean nothing.
-  only src/main, src/game, src/grading, src/student, src/inventor, src/improviser may use src/model.stet
+  // The stage and its helpers can't copy from the model, even by way of a module that uses it, and
+  // the game can't swap in another stage. Otherwise their agreement would mean nothing.
+  only src/main, src/game, src/grading, src/student, src/inventor, src/improviser may use src/model.stet, src/game.stet, src/grading.stet, src/student.stet, src/inventor.stet, src/improviser.stet
+  only src/main may use src/stage.Stage.implement
 
 foreign src/kernel trusted
