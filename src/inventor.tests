@@ -1,4 +1,6 @@
-import ./examples { ann, ben, exclusive_lock, forgotten_child, locked_then, stray_close }
+import ./examples {
+  ann, ben, exclusive_lock, forgotten_child, locked_then, refused_upgrade, stray_close,
+}
 
 test "there's a short, playable puzzle for every belief" {
   target = each(Belief.all)
@@ -27,6 +29,14 @@ test "with no distractions, every step matters" {
   var rng = random.new(each(0..5))
   puzzle = invent(edit rng, Lesson { targets: [:dies_with_its_taker], distractions: 0 }, [])
   expect shorter_versions(puzzle.scene, puzzle.target) == []
+}
+
+test "a scene that needs six steps gets only the distractions that fit" {
+  var rng = random.new(each(0..5))
+  needed = refused_upgrade(:whole_file)
+  extras: List<Step> = [ann(:open(:c)), ann(:open(:d)), ann(:open(:e))]
+  drafted = Scene { ..needed, steps: needed.steps + extras }
+  expect cut_down(edit rng, drafted, :refused_upgrade_keeps_lock, 3).steps.size == 8
 }
 
 test "a beginner's first puzzles are as short as they can be" {
