@@ -86,6 +86,9 @@ fn draft(edit rng: Rng, target: Belief) -> Scene {
 
 // Drops steps for as long as the scene still catches the target, and then puts the last few back.
 fn cut_down(edit rng: Rng, take scene: Scene, target: Belief, distractions: Size) -> Scene {
+  // A scene is only left too long to ask if it can't do without any of its steps.
+  claim result.steps.size <= max_length or shorter_versions(result, target).is_empty()
+
   var versions: List<Scene> = [scene]
   while rng.choice(shorter_versions(versions[versions.size - 1], target)) is some(shorter) {
     versions.push(shorter)
