@@ -32,7 +32,8 @@
   topic while any is suspected, and the summary gives the true rule for each that still is.
 - If several beliefs fit an answer, the one with the most wrong answers over right ones comes first,
   and the next puzzle tries to tell the leaders apart.
-- Every two right answers in a row allow one more distracting step, up to three. A follow-up has none.
+- Every two right answers in a row allow one more distracting step, up to three, if it fits in the
+  eight. A follow-up has none.
 - `q`, or the end of the input, ends the game with its summary. The exit code is 0 whatever the score.
 - If a scene can't be acted out, or a helper is silent for ten seconds, the program stops with exit
   code 1. `check` also exits with 1 if any scene disagrees.

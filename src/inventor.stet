@@ -84,7 +84,8 @@ fn draft(edit rng: Rng, target: Belief) -> Scene {
   }
 }
 
-// Drops steps for as long as the scene still catches the target, and then puts the last few back.
+// Drops steps for as long as the scene still catches the target, and then puts the last few back,
+// if they fit.
 fn cut_down(edit rng: Rng, take scene: Scene, target: Belief, distractions: Size) -> Scene {
   // A scene is only left too long to ask if it can't do without any of its steps.
   claim result.steps.size <= max_length or shorter_versions(result, target).is_empty()
@@ -94,7 +95,9 @@ fn cut_down(edit rng: Rng, take scene: Scene, target: Belief, distractions: Size
     versions.push(shorter)
   }
 
-  versions.last_items(distractions + 1)[0]
+  shortest = versions[versions.size - 1]
+  versions.last_items(distractions + 1).first_where(each => each.steps.size <= max_length)
+    else shortest
 }
 
 fn shorter_versions(scene: Scene, target: Belief) -> List<Scene> {
