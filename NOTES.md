@@ -7,6 +7,11 @@
 - The spec doesn't say whether the tutor remembers a student. It doesn't: each game starts afresh.
 - The spec doesn't say what a belief predicts where its words fit a scene in two ways, as "the
   process that took it" does once two processes have. It's taken to predict nothing there.
+- The spec doesn't say what follows a puzzle that can't be graded. Its belief still counts as
+  untested, so on a machine where `flock` never agrees with the model, a long game ends up asking
+  only about the refused upgrade, and grades none of it. The tutor could drop such a topic instead.
+- The spec doesn't say whether a scene's folder has to go if the tutor is ended by SIGKILL or SIGQUIT
+  (Ctrl-\). It's left, with at most an empty file in it. A later game could sweep such folders up.
 
 ## Rules that must always hold
 1. I'm only graded on a puzzle if the tutor's model and the real processes agree about it.
@@ -40,4 +45,4 @@
 - If a helper is still alive ten seconds after its scene was killed, as one that a debugger holds
   may be, the program stops with exit code 1 and doesn't grade that puzzle. The helper is left.
 - SIGINT, SIGTERM and SIGHUP clear the scene away, and then end the program with no summary. After
-  SIGKILL the helpers and their locks still end, but the scene's folder is left.
+  SIGKILL or SIGQUIT the helpers and their locks still end.

@@ -74,8 +74,8 @@ The proofs are about runs that don't panic, and the parts about printing assume 
 written.
 
 ## What's checked on every call
-The search for a puzzle isn't proved. A scene is only asked once it's been checked that the lesson's
-belief gets it wrong, and that it has at most eight steps.
+The search for a puzzle isn't proved to end. A scene is only asked once it's been checked that the
+lesson's belief gets it wrong, and that it has at most eight steps.
 
 ## What's only tested
 - That the model matches Linux, on 900 random scenes (test/agreement.sh), and that a helper takes
