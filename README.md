@@ -64,7 +64,8 @@ In this list, what a belief predicts is what the tutor's model works out for it.
 - **The summary.** A belief is suspected from a wrong answer that it predicts until a right answer
   to a puzzle that it gets wrong. The summary prints the true rule for just those beliefs.
 - **`check`.** It acts out as many scenes as it was asked to, and finds agreement only if each report
-  equals the model's prediction at every step.
+  equals the model's prediction at every step. The count that it prints and its exit code are only
+  tested.
 - **Helpers.** The tutor starts each scene's helpers as one process tree, and starts nothing else.
   Whether the scene's work succeeds or fails, it then asks the system to kill that tree. The scene
   only counts as performed if the wait for its end didn't time out, and the pipe that the helpers
