@@ -1,17 +1,10 @@
 # Notes
 
 ## Open questions about the spec
-- "Whole-file, process-owned and open-file locks" are taken to be `flock`, `fcntl(F_SETLK)` and
-  `fcntl(F_OFD_SETLK)`. The last two can also lock a range of bytes. The spec doesn't mention
-  ranges, so every lock here covers the whole file.
-- The spec doesn't say whether the tutor remembers a student. It doesn't: each game starts afresh.
-- The spec doesn't say what a belief predicts where its words fit a scene in two ways, as "the
-  process that took it" does once two processes have. It's taken to predict nothing there.
-- The spec doesn't say what follows a puzzle that can't be graded. Its belief still counts as
-  untested, so on a machine where `flock` never agrees with the model, a long game ends up asking
-  only about the refused upgrade, and grades none of it. The tutor could drop such a topic instead.
-- The spec doesn't say whether a scene's folder has to go if the tutor is ended by SIGKILL or SIGQUIT
-  (Ctrl-\). It's left, with at most an empty file in it. A later game could sweep such folders up.
+- A record's numbers have no stated limit. One above 9223372036854775807 is taken to be a bad line,
+  and a game is refused if its own number would be. Leading zeros are allowed.
+- Nothing says what a game does if its record is edited, moved or removed meanwhile. It stops with
+  exit code 1 at its next grade, and saves nothing over the change.
 
 ## Rules that must always hold
 1. I'm only graded on a puzzle if the tutor's model and the real processes agree about it.
@@ -19,15 +12,33 @@
 3. No lock or helper from one scene survives into the next.
 4. The puzzle that's acted out and graded is the one that I was shown.
 5. After a wrong answer, my next puzzle tests a belief that would explain it.
+6. However a game ends, even killed or on a full disk, my record is still valid, keeps its earlier
+   lines, and has every grade that I was shown, once.
+7. I'm never said to have learned a topic without getting both answers right, in different games,
+   after the last game in which I missed it.
+8. Without a record, the same seed and answers give the same game as before there were records.
 
 ## Other rules
+- Every lock covers the whole file. There are no byte ranges.
 - Agreement covers every step: whether a lock was refused, who holds what, and whether a newcomer
   would get in. A puzzle that isn't graded uses up its turn, and changes neither the score nor what
-  the tutor suspects.
+  the tutor suspects. It adds no line to a record, and its topic stays in play.
 - A puzzle has at most eight steps. It doesn't say whether a lock in it is granted, since that's
   part of the prediction.
 - Every puzzle is one that some mistaken belief gets wrong. The first new topics are the stray close
   and the forgotten child, and later ones are drawn from the beliefs that have been tested least.
+- With a record, suspicion, follow-ups, the ranking of beliefs, distractions and the summary's rules
+  go by the recorded games and this one together. The score counts this game alone.
+- When nothing is suspected, the puzzle is on a topic that this game hasn't tested, while there is
+  one: shaky first, then unseen, passed and learned. Among equals, and once all have been tested,
+  it's chosen as any new topic is.
+- Where just one of the two true answers could make the chosen topic learned, the puzzle has it.
+- A game's number is one above that of its record's last line, or 1. So a game with no grade uses
+  up no number.
+- A record that can't be read, is missing from a report, has a bad line or is in use by another game
+  is refused with exit code 1, and nothing on standard output. A blank line or a CR is bad. A killed
+  game never blocks the next. If a line can't be saved, the game stops with 1 and doesn't show that
+  grade.
 - A belief about the process or the descriptor that took a lock predicts nothing about a scene in
   which a second one takes that lock too. Nor does the belief that locks nest, if a lock changes its
   mode. Such a scene neither suggests the belief nor clears it.
@@ -45,4 +56,4 @@
 - If a helper is still alive ten seconds after its scene was killed, as one that a debugger holds
   may be, the program stops with exit code 1 and doesn't grade that puzzle. The helper is left.
 - SIGINT, SIGTERM and SIGHUP clear the scene away, and then end the program with no summary. After
-  SIGKILL or SIGQUIT the helpers and their locks still end.
+  SIGKILL or SIGQUIT the helpers and their locks still end, but the scene's folder may remain.
