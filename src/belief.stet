@@ -1,22 +1,24 @@
 // Common mistaken beliefs. Each changes one rule of the model, so that the model can work out what
 // a student who held it would predict.
 
-// Where several beliefs explain an answer equally well, the tutor names the earliest first.
-pub type Belief =
-  | other_close_is_harmless
-  | dies_with_its_taker
-  | guards_the_name
-  | first_close_releases
-  | any_close_releases
-  | child_inherits_process_lock
-  | only_taker_unlocks
-  | any_descriptor_unlocks
-  | exit_leaves_stale_lock
-  | all_kinds_conflict
-  | kinds_never_conflict
-  | shared_keeps_all_out
-  | locks_nest
-  | refused_upgrade_keeps_lock
+// Where several beliefs explain an answer equally well, the tutor names the earliest first. Each is
+// also a topic. Students' records have the topics' names, in this order, so neither may change.
+pub table Belief              | topic: Str {
+  other_close_is_harmless     | "stray-close"
+  dies_with_its_taker         | "forgotten-child"
+  guards_the_name             | "unlink"
+  first_close_releases        | "first-close"
+  any_close_releases          | "any-close"
+  child_inherits_process_lock | "inheritance"
+  only_taker_unlocks          | "child-unlock"
+  any_descriptor_unlocks      | "other-unlock"
+  exit_leaves_stale_lock      | "exit"
+  all_kinds_conflict          | "flock-apart"
+  kinds_never_conflict        | "fcntl-kinds"
+  shared_keeps_all_out        | "shared"
+  locks_nest                  | "nesting"
+  refused_upgrade_keeps_lock  | "upgrade"
+}
 
 // Completes "You may believe that …". It has to say what the model does with the belief.
 pub fn Belief.statement(self) -> Str {
