@@ -6,6 +6,8 @@ import ./game
 import ./helper
 import ./improviser
 import ./model
+import ./record { Mark }
+import ./report { Classmate }
 import ./stage { RealStage, Stage }
 import ./troupe
 
@@ -18,14 +20,16 @@ data Options {
 }
 
 type Command =
-  | check(Check)  // compare the tutor's model with this machine, on random scenes
-  | helper        // be one process in a scene (the tutor starts these itself)
+  | report(file: Records)  // say what a student has learned, or with several records, a class
+  | check(Check)           // compare the tutor's model with this machine, on random scenes
+  | helper                 // be one process in a scene (the tutor starts these itself)
 
 data Check {
   scenes: Count = 100,  // how many scenes to act out
 }
 
 type Count = Int where it >= 1, "has to be 1 or more"
+type Records = List<cli.File> where it.size > 0, "needs a record"
 
 Options is cli.Cli { command as "COMMAND" }
 Check is cli.Cli
@@ -53,12 +57,25 @@ fn run(options: Options) -> u8 {
   seed = options.seed else Random.below(1_000_000)
   match options.command {
     none => game.play(options.puzzles, seed)
+    some(:report(files)) => print_report(files)
     some(:check(wanted)) => if not check(wanted.scenes, seed) { return 1 }
     some(:helper) => helper.serve()
   }
 
   0
 }
+
+// Prints nothing unless all of the records can be read.
+fn print_report(files: [cli.File]) {
+  text = match files {
+    [only] => report.of_student(read_marks(only))
+    else => report.of_class(files.map(file => Classmate.new(file.text(), read_marks(file))))
+  }
+
+  io.write_stdout(text)
+}
+
+fn read_marks(file: cli.File) -> List<Mark> { record.parse(file.text(), io.read(file.path())) }
 
 // Returns whether the model and the real processes agreed at every step of every scene.
 fn check(scene_count: Count, seed: Int) -> Bool {

@@ -1,8 +1,174 @@
-import server/scenarios { run_command }
+import server/scenarios { CommandResult, read_file, run_command }
 
 test "a count below 1 is refused" with scenarios {
   scenarios.run(main, autostart: false, () => {
     refusal = run_command(each("--puzzles 0", "check --scenes 0"))
     expect refusal.exit_code == 2 and refusal.stderr.contains("has to be 1 or more")
+  })
+}
+
+const mia = """
+  1 right y stray-close
+  1 wrong n forgotten-child
+  1 right n forgotten-child
+  1 right y unlink
+  1 right n unlink
+  1 wrong n first-close any-close
+  1 right n any-close
+  1 right y first-close
+  1 right y exit
+  1 right y shared
+  2 right y forgotten-child
+  2 right n stray-close
+  2 right n first-close any-close
+  2 right y exit
+  2 right n shared
+  2 right y nesting
+  4 right y any-close
+  4 right n nesting
+  4 wrong y shared
+  4 right y shared
+  4 wrong y nesting
+
+  """
+
+const raj = """
+  1 right y stray-close
+  1 right n forgotten-child
+  1 wrong y upgrade
+  1 right y upgrade
+  1 wrong y unlink
+  1 right y unlink
+  2 right n stray-close
+  2 wrong y exit
+  """
+
+const ana = """
+  1 right y stray-close
+  1 wrong n forgotten-child
+  1 right n forgotten-child
+  1 wrong y upgrade
+
+  """
+
+// Runs a test's commands on a machine that has these records, and checks that none is changed.
+fn with_records(records: [(Str, Str)], scene: fn()) {
+  files = records.map(((name, text)) => (name, text.bytes))
+  scenarios.run(main, autostart: false, files: files, () => {
+    scene()
+    for (name, text) in records { expect read_file(name) == text }
+  })
+}
+
+fn expect_refusal(arguments: Str, words: Str) {
+  refusal = run_command(arguments, input: "n\n")
+  expect refusal.exit_code == 1 and refusal.stdout == "" and refusal.stderr.contains(words)
+}
+
+test "a student's report" with scenarios {
+  stdout = """
+    Topic            Standing   Missed
+    stray-close      learned    0 of 2
+    forgotten-child  shaky      1 of 3
+    unlink           passed     0 of 2
+    first-close      shaky      1 of 3
+    any-close        learned    1 of 4
+    inheritance      unseen     0 of 0
+    child-unlock     unseen     0 of 0
+    other-unlock     unseen     0 of 0
+    exit             passed     0 of 2
+    flock-apart      unseen     0 of 0
+    fcntl-kinds      unseen     0 of 0
+    shared           shaky      1 of 4
+    nesting          suspected  1 of 3
+    upgrade          unseen     0 of 0
+
+    2 of 14 learned
+
+    """
+
+  with_records([("mia.txt", mia)], () => {
+    expect run_command("report mia.txt") == CommandResult { stdout }
+  })
+}
+
+test "the report on an empty record" with scenarios {
+  stdout = """
+    Topic            Standing   Missed
+    stray-close      unseen     0 of 0
+    forgotten-child  unseen     0 of 0
+    unlink           unseen     0 of 0
+    first-close      unseen     0 of 0
+    any-close        unseen     0 of 0
+    inheritance      unseen     0 of 0
+    child-unlock     unseen     0 of 0
+    other-unlock     unseen     0 of 0
+    exit             unseen     0 of 0
+    flock-apart      unseen     0 of 0
+    fcntl-kinds      unseen     0 of 0
+    shared           unseen     0 of 0
+    nesting          unseen     0 of 0
+    upgrade          unseen     0 of 0
+
+    0 of 14 learned
+
+    """
+
+  with_records([("new.txt", "")], () => {
+    expect run_command("report new.txt") == CommandResult { stdout }
+  })
+}
+
+test "a class's report" with scenarios {
+  stdout = """
+    Topic            Suspected  Shaky  Unseen  Passed  Learned
+    upgrade          1          1      1       0       0
+    forgotten-child  0          1      1       1       0
+    unlink           0          1      2       0       0
+    exit             1          0      2       0       0
+    stray-close      0          0      1       1       1
+    first-close      0          0      3       0       0
+    any-close        0          0      3       0       0
+    inheritance      0          0      3       0       0
+    child-unlock     0          0      3       0       0
+    other-unlock     0          0      3       0       0
+    flock-apart      0          0      3       0       0
+    fcntl-kinds      0          0      3       0       0
+    shared           0          0      3       0       0
+    nesting          0          0      3       0       0
+
+    class/raj.txt: 1 of 14 learned, 1 suspected
+    class/ana.txt: 0 of 14 learned, 1 suspected
+    class/new.txt: 0 of 14 learned, 0 suspected
+
+    """
+
+  with_records([("class/raj.txt", raj), ("class/ana.txt", ana), ("class/new.txt", "")], () => {
+    expect run_command("report class/raj.txt class/ana.txt class/new.txt")
+      == CommandResult { stdout }
+  })
+}
+
+test "a report names the first bad line, and prints nothing else" with scenarios {
+  falling = "2 right y exit\n2 right y shared\n1 right n exit\n3 maybe y exit\n"
+  unordered = "1 right y stray-close\n1 wrong n any-close first-close\n"
+  with_records([("ana.txt", ana), ("raj.txt", falling), ("bo.txt", unordered)], () => {
+    expect_refusal("report ana.txt raj.txt", "raj.txt:3")
+    expect_refusal("report bo.txt", "bo.txt:2")
+  })
+}
+
+test "a report names a record that it can't read, and doesn't create one" with scenarios {
+  with_records([("ana.txt", ana), ("class/raj.txt", raj)], () => {
+    expect_refusal("report ana.txt absent.txt", "absent.txt")
+    expect read_file("absent.txt") is none
+    expect_refusal("report class", "class")
+  })
+}
+
+test "a report needs a file" with scenarios {
+  with_records([], () => {
+    refusal = run_command("report")
+    expect refusal.exit_code == 2 and refusal.stdout == ""
   })
 }
