@@ -1,3 +1,5 @@
+import codec
+import sha256
 import system { FakeStdin, FakeStdout }
 import ./stage { Performance }
 import ./troupe { Mishap }
@@ -75,6 +77,21 @@ test "all through a game, a wrong answer is followed up, even past a puzzle that
   }
 
   expect follow_ups >= 10
+}
+
+// With seed 3, these are all right.
+const right_answers = "nyyyynynyynyynynnynyynynnyyynyyynynyyyyy"
+
+// The digests are of what the tutor printed before it had records.
+test "without a record, a seed and its answers give the game that they always did" {
+  (old_seed, answers, digest) = each(
+    (1057, mixed_answers, "d403448897643d8c"),
+    (1, mixed_answers, "34a356f8256c6ac0"),
+    (3, right_answers, "782de5c7f5c266f6"),
+  )
+
+  with Stage = FakeStage {}, Stdin = typed(answers) { play(answers.size, old_seed) }
+  expect codec.hex(sha256.sha256(Stdout.out)).first_bytes(16) == digest
 }
 
 fn on_one_line(text: Str) -> Text { text.words().list().join(" ") }
