@@ -4,11 +4,14 @@ import random { Rng }
 import ./belief { Belief }
 import ./improviser { Verb, verb_of }
 import ./model
-import ./scene { Action, Descriptor, Role, Scene, Step }
+import ./scene { Action, Descriptor, Outcome, Role, Scene, Step }
 import ./student { Lesson }
 
 // Someone who holds `target` would answer wrongly.
 pub data Puzzle { scene: Scene, target: Belief }
+
+// What a scene is searched for: it has to catch `target`, and have `outcome` if there is one.
+data Goal { target: Belief, outcome: Outcome? = none }
 
 const draft_length = 12
 const max_length = 8
@@ -19,12 +22,14 @@ const candidate_count = 12
 pub fn invent(edit rng: Rng, lesson: Lesson, seen: [Scene]) -> Puzzle {
   claim lesson.targets.has(result.target) and catches(result.scene, result.target)
   claim result.scene.steps.size <= 8
+  claim if lesson.outcome is some(wanted) { model.predict(result.scene).outcome == wanted }
 
   var candidates = List<Puzzle>()
   while candidates.size < candidate_count {
     target = rng.choice(lesson.targets) else panic("a lesson has a target")
-    scene = tidied(cut_down(edit rng, draft(edit rng, target), target, lesson.distractions))
-    if scene.steps.size <= max_length and catches(scene, target) {
+    goal = Goal { target, outcome: lesson.outcome }
+    scene = tidied(cut_down(edit rng, draft(edit rng, goal), goal, lesson.distractions))
+    if scene.steps.size <= max_length and meets(scene, goal) {
       candidates.push(Puzzle { scene, target })
     }
   }
@@ -36,6 +41,11 @@ pub fn invent(edit rng: Rng, lesson: Lesson, seen: [Scene]) -> Puzzle {
 pub fn catches(scene: Scene, belief: Belief) -> Bool {
   model.believed_outcome(scene, belief) is some(believed)
     and believed != model.predict(scene).outcome
+}
+
+fn meets(scene: Scene, goal: Goal) -> Bool {
+  catches(scene, goal.target)
+    and (goal.outcome is none or goal.outcome == model.predict(scene).outcome)
 }
 
 // What counts against a candidate, worst first. A scene that catches all of several suspected
@@ -74,24 +84,24 @@ fn is_idle(steps: [Step], at: Size) -> Bool {
   }
 }
 
-fn draft(edit rng: Rng, target: Belief) -> Scene {
+fn draft(edit rng: Rng, goal: Goal) -> Scene {
   loop {
     whole = improviser.improvise(edit rng, draft_length)
     for length in 1..=whole.steps.size {
       scene = Scene { ..whole, steps: copy whole.steps[..length] }
-      if catches(scene, target) { return scene }
+      if meets(scene, goal) { return scene }
     }
   }
 }
 
-// Drops steps for as long as the scene still catches the target, and then puts the last few back,
+// Drops steps for as long as the scene still meets the goal, and then puts the last few back,
 // if they fit.
-fn cut_down(edit rng: Rng, take scene: Scene, target: Belief, distractions: Size) -> Scene {
+fn cut_down(edit rng: Rng, take scene: Scene, goal: Goal, distractions: Size) -> Scene {
   // A scene is only left too long to ask if it can't do without any of its steps.
-  claim result.steps.size <= max_length or shorter_versions(result, target).is_empty()
+  claim result.steps.size <= max_length or shorter_versions(result, goal).is_empty()
 
   var versions: List<Scene> = [scene]
-  while rng.choice(shorter_versions(versions[versions.size - 1], target)) is some(shorter) {
+  while rng.choice(shorter_versions(versions[versions.size - 1], goal)) is some(shorter) {
     versions.push(shorter)
   }
 
@@ -100,11 +110,11 @@ fn cut_down(edit rng: Rng, take scene: Scene, target: Belief, distractions: Size
     else shortest
 }
 
-fn shorter_versions(scene: Scene, target: Belief) -> List<Scene> {
+fn shorter_versions(scene: Scene, goal: Goal) -> List<Scene> {
   var versions = List<Scene>()
   for at in 0..scene.steps.size {
     shorter = Scene { ..scene, steps: scene.steps[..at] + scene.steps[at + 1..] }
-    if model.is_playable(shorter.steps) and catches(shorter, target) { versions.push(shorter) }
+    if model.is_playable(shorter.steps) and meets(shorter, goal) { versions.push(shorter) }
   }
 
   versions

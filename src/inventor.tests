@@ -11,6 +11,15 @@ test "there's a short, playable puzzle for every belief" {
   expect puzzle.scene.steps[0] == ann(:open(:a))
 }
 
+test "every belief has a short, playable puzzle with either true answer" {
+  set_time_limit(120s)
+  (target, outcome) = (each(Belief.all), each(Outcome.all))
+  var rng = random.new(7)
+  scene = invent(edit rng, Lesson { targets: [target], distractions: 3, outcome }, []).scene
+  expect catches(scene, target) and model.predict(scene).outcome == outcome
+  expect model.is_playable(scene.steps) and scene.steps.size <= 8
+}
+
 test "whatever the seed and the suspects, the puzzle can be played" (
   seed: Int,
   first: Belief,
@@ -28,7 +37,7 @@ type Distractions = Int where 0 <= it <= 3
 test "with no distractions, every step matters" {
   var rng = random.new(each(0..5))
   puzzle = invent(edit rng, Lesson { targets: [:dies_with_its_taker], distractions: 0 }, [])
-  expect shorter_versions(puzzle.scene, puzzle.target) == []
+  expect shorter_versions(puzzle.scene, Goal { target: puzzle.target }) == []
 }
 
 test "a scene that needs six steps gets only the distractions that fit" {
@@ -36,7 +45,8 @@ test "a scene that needs six steps gets only the distractions that fit" {
   needed = refused_upgrade(:whole_file)
   extras: List<Step> = [ann(:open(:c)), ann(:open(:d)), ann(:open(:e))]
   drafted = Scene { ..needed, steps: needed.steps + extras }
-  expect cut_down(edit rng, drafted, :refused_upgrade_keeps_lock, 3).steps.size == 8
+  expect cut_down(edit rng, drafted, Goal { target: :refused_upgrade_keeps_lock }, 3).steps.size
+    == 8
 }
 
 test "a beginner's first puzzles are as short as they can be" {

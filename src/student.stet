@@ -3,12 +3,13 @@ import random { Rng }
 import ./belief { Belief }
 import ./grading { Grade }
 import ./model
+import ./scene { Outcome }
 
 pub type Student { pub readonly grades: List<Grade> = [] }
 
 // What the next puzzle is for. It has to test one of `targets`, and may have up to `distractions`
-// steps that it could do without.
-pub data Lesson { targets: List<Belief>, distractions: Size }
+// steps that it could do without. If there's an `outcome`, that has to be its true answer.
+pub data Lesson { targets: List<Belief>, distractions: Size, outcome: Outcome? = none }
 
 // A game begins with the two surprises that the tutor exists for.
 const openers: List<Belief> = [:other_close_is_harmless, :dies_with_its_taker]
