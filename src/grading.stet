@@ -1,5 +1,6 @@
 import ./belief { Belief }
 import ./model
+import ./record { GameNumber, Mark }
 import ./scene { Outcome, Scene, Trace }
 
 // A student's answer to a puzzle, and what really happened. Only `grade` makes one.
@@ -38,4 +39,13 @@ pub fn Grade.is_explained_by(self, belief: Belief) -> Bool {
   claim result == (@tests(belief) and @answer != model.predict(@scene).outcome)
 
   not @is_right() and model.believed_outcome(@scene, belief) == @answer
+}
+
+pub fn Grade.mark(self, game: GameNumber) -> Mark {
+  claim result.game == game and result.outcome == model.predict(@scene).outcome
+  claim result.is_right == (@answer == model.predict(@scene).outcome)
+  claim every belief in Belief.all { result.tests(belief) == @tests(belief) }
+
+  topics = Belief.all.filter(belief => @tests(belief))
+  Mark { game, is_right: @is_right(), outcome: @observed.outcome, topics }
 }

@@ -32,3 +32,10 @@ test "any difference between the model and the real processes leaves a puzzle un
 
   expect grade(scene, each(Outcome.all), observed) is none
 }
+
+test "a mark has the true answer, and every topic that the puzzle tests" {
+  scene = forgotten_child(:whole_file)
+  (answer, verdict) = each((Outcome.kept_out, "right"), (Outcome.gets_in, "wrong"))
+  graded = grade(scene, answer, model.predict(scene)) else panic("they agree")
+  expect graded.mark(3).line() == "3 {verdict} n forgotten-child first-close any-close\n"
+}

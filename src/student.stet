@@ -1,11 +1,17 @@
-// What the tutor makes of a student. It's all worked out from their grades.
+// What the tutor makes of a student. It's all worked out from their marks.
 import random { Rng }
 import ./belief { Belief }
 import ./grading { Grade }
 import ./model
+import ./record { GameNumber, Mark }
 import ./scene { Outcome }
 
-pub type Student { pub readonly grades: List<Grade> = [] }
+// `grades` are this game's. `marks` are those of the earlier games, and then one for each grade.
+pub type Student {
+  pub readonly game: GameNumber,
+  pub readonly grades: List<Grade> = [],
+  pub readonly marks: List<Mark>,
+}
 
 // What the next puzzle is for. It has to test one of `targets`, and may have up to `distractions`
 // steps that it could do without. If there's an `outcome`, that has to be its true answer.
@@ -16,9 +22,14 @@ const openers: List<Belief> = [:other_close_is_harmless, :dies_with_its_taker]
 
 const max_distractions = 3
 
-pub fn Student.new() -> Student { Student {} }
+pub fn Student.new(game: GameNumber = 1, take earlier: List<Mark> = []) -> Student {
+  Student { game, marks: earlier }
+}
 
-pub fn Student.record(edit self, take graded: Grade) { @grades.push(graded) }
+pub fn Student.record(edit self, take graded: Grade) {
+  @marks.push(graded.mark(@game))
+  @grades.push(graded)
+}
 
 pub fn Student.score(self) -> Int {
   claim result == @grades.count(graded => graded.answer == model.predict(graded.scene).outcome)
@@ -51,17 +62,14 @@ pub fn Student.suggestions(self, graded: Grade) -> List<Belief> {
 pub fn Student.suspects(self) -> List<Belief> {
   // Each predicts a wrong answer that the student gave.
   claim every belief in result {
-    any graded in @grades {
-      graded.answer != graded.observed.outcome
-        and model.believed_outcome(graded.scene, belief) == graded.answer
-    }
+    any mark in @marks { not mark.is_right and mark.tests(belief) }
   }
 
   // A belief that explains a wrong answer is suspected until a later puzzle tests it.
   claim every belief in Belief.all {
-    result.has(belief) == any at in 0..@grades.size {
-      @grades[at].is_explained_by(belief)
-        and every later in at + 1..@grades.size { not @grades[later].tests(belief) }
+    result.has(belief) == any at in 0..@marks.size {
+      @marks[at].misses(belief)
+        and every later in at + 1..@marks.size { not @marks[later].tests(belief) }
     }
   }
 
@@ -69,8 +77,8 @@ pub fn Student.suspects(self) -> List<Belief> {
 }
 
 fn Student.is_suspected_of(self, belief: Belief) -> Bool {
-  latest = @grades.last_where(graded => graded.tests(belief)) else return false
-  latest.is_explained_by(belief)
+  latest = @marks.last_where(mark => mark.tests(belief)) else return false
+  not latest.is_right
 }
 
 fn Student.likeliest_first(self, beliefs: [Belief]) -> List<Belief> {
@@ -79,21 +87,18 @@ fn Student.likeliest_first(self, beliefs: [Belief]) -> List<Belief> {
 
 // How many more of the puzzles that tested the belief were answered wrongly than rightly.
 fn Student.evidence_for(self, belief: Belief) -> Int {
-  misses = @grades.count(graded => graded.is_explained_by(belief))
+  misses = @marks.count(mark => mark.misses(belief))
   passes = @times_tested(belief) - misses
   misses - passes
 }
 
-fn Student.times_tested(self, belief: Belief) -> Size {
-  @grades.count(graded => graded.tests(belief))
-}
+fn Student.times_tested(self, belief: Belief) -> Size { @marks.count(mark => mark.tests(belief)) }
 
 // Follows up the latest wrong answer, or else an earlier one, or else tries something new.
 pub fn Student.next_lesson(self, edit rng: Rng) -> Lesson {
   // After a wrong answer that some belief explains, the next lesson is on such a belief.
-  claim if @grades.last() is some(latest) and not @suggestions(latest).is_empty() {
-    not result.targets.is_empty()
-      and every belief in result.targets { latest.is_explained_by(belief) }
+  claim if @marks.last() is some(latest) and not latest.is_right and not latest.topics.is_empty() {
+    not result.targets.is_empty() and every belief in result.targets { latest.tests(belief) }
   }
 
   // There's no new topic while any belief is suspected, and a follow-up has no distractions.
@@ -104,8 +109,8 @@ pub fn Student.next_lesson(self, edit rng: Rng) -> Lesson {
   // There's always something to ask about.
   claim not result.targets.is_empty()
 
-  just_suggested: List<Belief> = if @grades.last() is some(latest) {
-    @suggestions(latest)
+  just_suggested: List<Belief> = if @marks.last() is some(latest) and not latest.is_right {
+    @likeliest_first(latest.topics)
   } else {
     []
   }
@@ -129,6 +134,6 @@ fn Student.least_tested(self) -> List<Belief> {
 
 // How many answers have been right since the last wrong one.
 fn Student.streak(self) -> Size {
-  last_miss = @grades.find_last_where(graded => not graded.is_right()) else return @grades.size
-  @grades.size - last_miss - 1
+  last_miss = @marks.find_last_where(mark => not mark.is_right) else return @marks.size
+  @marks.size - last_miss - 1
 }

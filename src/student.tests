@@ -1,6 +1,7 @@
 import ./examples { ann, forgotten_child, locked_then, stray_close }
 import ./grading
-import ./scene { Outcome, Scene }
+import ./record
+import ./scene { Scene }
 
 // Records an answer, and returns what's suggested for it.
 fn Student.answer(edit self, scene: Scene, answer: Outcome) -> List<Belief> {
@@ -73,4 +74,31 @@ test "a run of right answers brings distractions, and a wrong one ends them" {
   expect distractions == [0, 1, 1, 2, 2, 3, 3, 3]
   _ = student.answer(stray_close(:process_owned), :kept_out)
   expect student.lesson().distractions == 0
+}
+
+// A student who comes back, for the game after these lines.
+fn returning(lines: Str) -> Student {
+  marks = record.parse("r", lines)
+  Student.new((marks.last()?.game else 0) + 1, marks)
+}
+
+test "the wrong answer that ended the last game is followed up, before an older suspicion" {
+  student = returning("1 wrong y exit\n1 wrong y exit\n2 wrong n first-close any-close")
+  expect student.lesson()
+    == Lesson { targets: [:first_close_releases, :any_close_releases], distractions: 0 }
+  expect student.suspects() == [:exit_leaves_stale_lock, :first_close_releases, :any_close_releases]
+}
+
+test "earlier games count in the ranking of beliefs, but not in the score" {
+  var student = returning("1 right n forgotten-child\n1 wrong n any-close\n1 right y exit")
+  expect student.answer(forgotten_child(:whole_file), :gets_in)
+    == [:any_close_releases, :first_close_releases, :dies_with_its_taker]
+  expect student.score() == 0 and student.grades.size == 1
+}
+
+test "a run of right answers carries over from earlier games" {
+  var student = returning("1 wrong y exit\n1 right y exit\n2 right y unlink\n2 right y shared")
+  expect student.lesson().distractions == 1
+  _ = student.answer(stray_close(:process_owned), :gets_in)
+  expect student.lesson().distractions == 2
 }
