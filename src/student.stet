@@ -5,6 +5,7 @@ import ./grading { Grade }
 import ./model
 import ./record { GameNumber, Mark }
 import ./scene { Outcome }
+import ./standing { missing_answer, standing_of }
 
 // `grades` are this game's. `marks` are those of the earlier games, and then one for each grade.
 pub type Student {
@@ -121,15 +122,26 @@ pub fn Student.next_lesson(self, edit rng: Rng) -> Lesson {
     return Lesson { targets, distractions: 0 }
   }
 
-  target = rng.choice(@least_tested()) else panic("some belief is the least tested")
-  Lesson { targets: [target], distractions: min(@streak() / 2, max_distractions) }
+  target = rng.choice(@least_tested(@most_needed())) else panic("some belief is the least tested")
+  Lesson {
+    targets: [target],
+    distractions: min(@streak() / 2, max_distractions),
+    outcome: missing_answer(@marks, target, @game),
+  }
 }
 
-fn Student.least_tested(self) -> List<Belief> {
-  untested_openers = openers.filter(belief => @times_tested(belief) == 0)
+// The topics with the lowest standing of those that this game hasn't tested, or else all topics.
+fn Student.most_needed(self) -> List<Belief> {
+  untested = Belief.all.filter(topic => not @grades.any(graded => graded.tests(topic)))
+  lowest = untested.map(topic => Int(standing_of(@marks, topic))).min() else return Belief.all
+  untested.filter(topic => Int(standing_of(@marks, topic)) == lowest)
+}
+
+fn Student.least_tested(self, beliefs: [Belief]) -> List<Belief> {
+  untested_openers = beliefs.filter(belief => openers.has(belief) and @times_tested(belief) == 0)
   if not untested_openers.is_empty() { return untested_openers }
-  fewest = Belief.all.map(belief => @times_tested(belief)).min()
-  Belief.all.filter(belief => @times_tested(belief) == fewest)
+  fewest = beliefs.map(belief => @times_tested(belief)).min()
+  beliefs.filter(belief => @times_tested(belief) == fewest)
 }
 
 // How many answers have been right since the last wrong one.

@@ -102,3 +102,50 @@ test "a run of right answers carries over from earlier games" {
   _ = student.answer(stray_close(:process_owned), :gets_in)
   expect student.lesson().distractions == 2
 }
+
+// The topics that the next lesson may be on, by any seed.
+fn Student.possible_topics(self) -> List<Text> {
+  var targets = Set<Belief>()
+  for seed in 0..100 {
+    var rng = random.new(seed)
+    targets.extend(@next_lesson(edit rng).targets)
+  }
+
+  Belief.all.filter(belief => targets.has(belief)).map(belief => belief.topic)
+}
+
+// Every topic but these, with spaces between.
+fn all_but(left_out: [Str]) -> Text {
+  Belief.all.map(belief => belief.topic).filter(topic => not left_out.has(topic)).join(" ")
+}
+
+test "a shaky topic comes before the openers, and the least tested of them first" {
+  student = returning("1 wrong y unlink exit shared\n1 right y unlink exit shared\n1 right y exit")
+  expect student.possible_topics() == ["unlink", "shared"]
+}
+
+test "a shaky topic that this game has tested waits, and the openers lead the unseen" {
+  var student = returning("1 wrong y unlink\n1 right y unlink")
+  _ = student.answer(locked_then(:whole_file, [ann(:unlink)]), :gets_in)
+  expect student.possible_topics() == ["stray-close", "forgotten-child"]
+}
+
+test "an unseen topic comes before one that's passed" {
+  expect returning("1 right y {all_but(["nesting"])}").possible_topics() == ["nesting"]
+}
+
+test "a passed topic comes before a learned one, even if it has been tested more" {
+  student = returning(
+    "1 right y {all_but([])}\n1 right y exit\n1 right y exit\n2 right n {all_but(["exit"])}"
+  )
+  expect student.possible_topics() == ["exit"]
+  expect student.lesson().outcome == :kept_out
+}
+
+test "a learned topic comes before any that this game has tested, with either answer" {
+  others = all_but(["stray-close"])
+  var student = returning("1 right y {others}\n2 right n {others}\n2 right n {others}")
+  _ = student.answer(stray_close(:process_owned), :gets_in)
+  expect student.possible_topics().join(" ") == others
+  expect student.lesson().outcome is none
+}
