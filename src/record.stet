@@ -20,6 +20,18 @@ pub fn Mark.line(self) -> Text {
   "{@game} {verdict} {answer} {@topics.map(belief => belief.topic).join(" ")}\n"
 }
 
+// Returns the record with one more line.
+pub fn with_line(contents: [u8], mark: Mark) -> List<u8> {
+  missing_newline = if contents.is_empty() or contents.ends_with("\n") { "" } else { "\n" }
+  concat([contents, missing_newline, mark.line()])
+}
+
+// Returns none if the last game has the largest number that there is.
+pub fn next_game(marks: [Mark]) -> GameNumber? {
+  latest = marks.last() else return 1
+  try latest.game.checked_add(1)
+}
+
 pub data BadLine { file_name: Text, number: Int }
 
 pub BadLine is Shown {

@@ -1,0 +1,95 @@
+import system { FakeDisk }
+
+with Fs, Disk, FileInfo, FileControl = FakeDisk.new()
+
+const earlier = "1 right y unlink\n4 wrong n shared"
+
+fn exit_mark(game: GameNumber) -> Mark {
+  Mark { game, is_right: true, outcome: :gets_in, topics: [:exit_leaves_stale_lock] }
+}
+
+fn open_record(path: Path = "mia") -> RecordFile {
+  (file, _) = open(path)
+  file
+}
+
+test "a missing record is created, and gets a line for each mark" {
+  var file = open_record()
+  expect file.game == 1 and io.read_text("mia") == ""
+  for _ in 0..2 { file.add(exit_mark(1)) }
+  expect io.read_text("mia") == "1 right y exit\n1 right y exit\n"
+  expect io.list_names(".") == ["mia"]
+}
+
+test "a game follows the last line, whether or not that has its newline" {
+  io.save("mia", earlier + each("", "\n"))
+  var file = open_record()
+  file.add(exit_mark(file.game))
+  expect io.read_text("mia") == "{earlier}\n5 right y exit\n"
+}
+
+test "the largest number has no game after it" {
+  io.save("mia", "{Int.max_value()} right y exit\n")
+  expect open("mia") fails Trouble { file_name: "mia:1", .. }
+}
+
+test "a record is in use by any name, through every save, until it's dropped" {
+  file_details.make_symlink("mia", "link")
+  var file = open_record(if each(true, false) { "mia" } else { "link" })
+  for _ in 0..3 {
+    expect open("mia") fails Trouble { problem: "it's in use by another game", .. }
+    expect open("link") fails Trouble { problem: "it's in use by another game", .. }
+    file.add(exit_mark(1))
+  }
+
+  _ = take file
+  expect open_record().game == 2
+  expect file_details.link_target("link") == "mia".bytes
+}
+
+test "a disk that fills at any byte leaves the record as it was, and no draft" {
+  io.save("mia", earlier)
+  var file = open_record()
+  Fs.free_bytes = each(0..earlier.size + "\n5 right y exit\n".size)
+  expect file.add(exit_mark(5)) fails Trouble { file_name: "mia", .. }
+  expect io.read_text("mia") == earlier and io.list_names(".") == ["mia"]
+}
+
+test "nothing is saved over someone else's change" {
+  var file = open_record()
+  match each(0..3) {
+    0 => io.open_to_write("mia").add(earlier)
+    1 => io.save("mia", earlier)
+    else => {
+      io.remove("mia")
+      io.save("mia", "")
+    }
+  }
+
+  changed = io.read("mia")
+  expect file.add(exit_mark(1)) fails Trouble { .. }
+  expect io.read("mia") == changed
+}
+
+test "a power cut at any point leaves whole lines, and every one that was saved" {
+  io.save("mia", "{earlier}\n")
+  var saved = 0
+  Disk.power_loss_after = each(0..16)
+  {
+    var file = open_record()
+    for _ in 0..2 {
+      file.add(exit_mark(5))
+      saved += 1
+    }
+  } catch _ {}
+
+  Disk.restart(each(0..10))
+  with_lines = [saved, saved + 1].map(count => "{earlier}\n{"5 right y exit\n".repeat(count)}")
+  expect with_lines.has(io.read_text("mia"))
+
+  // A draft that was left doesn't stop the next game, which clears it away.
+  Disk.power_loss_after = -1
+  var next = open_record()
+  next.add(exit_mark(next.game))
+  expect io.list_names(".") == ["mia"]
+}
