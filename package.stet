@@ -3,7 +3,7 @@ stet 55 sha384:26ddffcae810c9e652173bd82c143449b901fbec22662ef3d37be99e9c436ea6b
 // All that this program may access. If its code needs more, stet check says what to add.
 limits src/main.stet
   may read /proc/self/fdinfo, args
-  may edit $TMPDIR, /tmp
+  may edit $TMPDIR, /tmp, $--record
   may run /proc/self/exe helper *
   only src/helper may use src/kernel.Kernel
   // The stage and its helpers can't copy from the model, even by way of a module that uses it, and

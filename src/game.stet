@@ -5,6 +5,8 @@ import system
 import ./belief { Belief }
 import ./grading { Grade }
 import ./inventor
+import ./record_file { RecordFile }
+import ./report
 import ./scene { Outcome, Scene }
 import ./model
 import ./stage { Stage }
@@ -32,8 +34,8 @@ const disagreement = """
   That can happen if the temporary folder isn't on a local disk. Try setting TMPDIR to one that is.
   """
 
-// The same seed and the same answers give the same puzzles.
-pub fn play(puzzle_count: Int, seed: Int) {
+// The same seed, record and answers give the same puzzles.
+pub fn play(puzzle_count: Int, seed: Int, record_path: Path? = none) {
   // What's graded is the scene that was asked about, the answer that was given, and what the stage
   // reported of that same scene.
   claim before grading.grade(scene, given, _) {
@@ -128,7 +130,8 @@ pub fn play(puzzle_count: Int, seed: Int) {
     every Stage.perform(_) returned ending { ending is :performed(_) }
   }
 
-  var rng = random.new(seed), student = Student.new(), asked = List<Scene>()
+  var (student, kept) = enroll(record_path)
+  var rng = random.new(seed), asked = List<Scene>()
   io.write_stdout("Who Holds the Lock Now (seed {seed})\n\n{help}")
 
   for number in 1..=puzzle_count {
@@ -147,6 +150,7 @@ pub fn play(puzzle_count: Int, seed: Int) {
     io.write_stdout("\n{wording.replay(puzzle.scene, performance)}\n")
     match grading.grade(puzzle.scene, answer, performance.trace) {
       some(graded) => {
+        if edit kept is some(file) { file.add(graded.mark(student.game)) }
         student.record(graded)
         io.write_stdout(feedback(graded, student.suggestions(graded), puzzle.target))
       }
@@ -155,6 +159,14 @@ pub fn play(puzzle_count: Int, seed: Int) {
   }
 
   io.write_stdout(summary(student, asked.size - student.grades.size))
+  if kept is not none { io.write_stdout("\n{report.of_student(student.marks)}") }
+}
+
+// Returns the student as their record has them, if they have one.
+fn enroll(record_path: Path?) -> (Student, RecordFile?) {
+  path = record_path else return (Student.new(), none)
+  (file, earlier) = record_file.open(path)
+  (Student.new(file.game, earlier), file)
 }
 
 // Every grade that this game has given so far, in order.

@@ -1,6 +1,7 @@
 import codec
 import sha256
-import system { FakeStdin, FakeStdout }
+import system { FakeDisk, FakeStdin, FakeStdout }
+import ./record
 import ./stage { Performance }
 import ./troupe { Mishap }
 
@@ -19,7 +20,7 @@ FakeStage is Stage {
   }
 }
 
-with Stdout = FakeStdout.new()
+with Stdout = FakeStdout.new(), Fs, Disk, FileInfo, FileControl = FakeDisk.new()
 
 fn printed() -> Text { Stdout.out.utf8_lossy() }
 
@@ -170,5 +171,39 @@ test "no scene follows one that failed" with Stage = FakeStage {}, Stdin = FakeS
   Stage.perform.answer_next(each(:failed("no room"), :canceled, :timed_out, :malformed))
   expect play(2, seed) fails Mishap { .. }
   expect Stage.perform.calls.size == 1
+  expect not printed().contains("Right!")
+}
+
+test "a new record gets a line for each grade, and the same game is followed by the report"
+    with Stage = FakeStage { spoils: [2, 5] }, Stdin = typed("nyynyy") {
+  play(3, seed)
+  without_record = printed()
+  play(3, seed, "mia")
+  marks = record.parse("mia", io.read("mia"))
+  expect printed() == "{without_record}{without_record}\n{report.of_student(marks)}"
+  expect io.read_text("mia").starts_with("1 wrong y stray-close\n1 ") and marks.size == 2
+}
+
+test "a game goes on from its record, and scores only its own puzzles"
+    with Stage = FakeStage {}, Stdin = typed("y") {
+  io.save("mia", "2 wrong n nesting\n3 wrong y unlink")
+  play(1, seed, "mia")
+  expect io.read_text("mia") == "2 wrong n nesting\n3 wrong y unlink\n4 right y unlink\n"
+  expect printed()
+    .contains("1 of 1 right ===\n\nRules that are worth another look:\n  - Locks aren't counted")
+}
+
+test "a puzzle has the one answer that would make its topic learned"
+    with Stage = FakeStage {}, Stdin = typed("n") {
+  io.save("mia", "1 wrong y unlink\n2 right y unlink\n")
+  play(1, each(0..5), "mia")
+  expect printed().contains("\nunlink           learned    1 of 3\n")
+}
+
+test "a grade that can't be saved isn't shown, and ends the game"
+    with Stage = FakeStage {}, Stdin = typed("yy") {
+  Fs.free_bytes = 0
+  expect play(2, seed, "mia") fails record_file.Trouble { .. }
+  expect Stage.scenes.size == 1 and io.read_text("mia") == ""
   expect not printed().contains("Right!")
 }

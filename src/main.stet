@@ -16,6 +16,7 @@ import ./troupe
 data Options {
   puzzles: Count = 10,  // how many puzzles to play
   seed: Int?,           // make up the same scenes as another run did
+  record: cli.File?,    // go on from a student's record, and add this game's grades to it
   command: Command?,
 }
 
@@ -56,7 +57,7 @@ fn run(options: Options) -> u8 {
 
   seed = options.seed else Random.below(1_000_000)
   match options.command {
-    none => game.play(options.puzzles, seed)
+    none => game.play(options.puzzles, seed, options.record?.path())
     some(:report(files)) => print_report(files)
     some(:check(wanted)) => if not check(wanted.scenes, seed) { return 1 }
     some(:helper) => helper.serve()

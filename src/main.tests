@@ -1,4 +1,4 @@
-import server/scenarios { CommandResult, read_file, run_command }
+import server/scenarios { CommandResult, becomes_true, read_file, run_command, start_command }
 
 test "a count below 1 is refused" with scenarios {
   scenarios.run(main, autostart: false, () => {
@@ -170,5 +170,29 @@ test "a report needs a file" with scenarios {
   with_records([], () => {
     refusal = run_command("report")
     expect refusal.exit_code == 2 and refusal.stdout == ""
+  })
+}
+
+test "a game refuses a file that isn't a record" with scenarios {
+  with_records([("notes.txt", "Read the flock page"), ("class/raj.txt", raj)], () => {
+    expect_refusal("--record notes.txt --puzzles 1 --seed 3", "notes.txt:1")
+    expect_refusal("--record class", "class")
+    expect_refusal("--record nowhere/mia.txt", "nowhere/mia.txt")
+  })
+}
+
+test "during a game, its record can be reported on but not played, until it's killed"
+    with scenarios {
+  with_records([("ana.txt", ana)], () => {
+    before = run_command("report ana.txt")
+    playing = start_command("--record ana.txt --seed 1")
+    expect becomes_true(1m, () => playing.stdout().contains("Does the newcomer get in?"))
+    expect_refusal("--record ana.txt", "ana.txt: it's in use")
+    expect run_command("report ana.txt") == before
+
+    playing.signal(:kill)
+    _ = playing.wait_for_exit(1m)
+    next = run_command("--record ana.txt --seed 1", input: "q\n")
+    expect next.exit_code == 0 and next.stdout.ends_with(".\n\n{before.stdout}")
   })
 }
