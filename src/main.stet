@@ -32,7 +32,7 @@ data Check {
 type Count = Int where it >= 1, "has to be 1 or more"
 type Records = List<cli.File> where it.size > 0, "needs a record"
 
-Options is cli.Cli { command as "COMMAND" }
+Options is cli.Cli { record as "--record FILE", command as "COMMAND" }
 Check is cli.Cli
 
 // These are longer than any puzzle, so that they reach more states.

@@ -46,6 +46,7 @@ pub fn open(given: Path) -> (RecordFile, List<Mark>) {
 fn open_locked(path: Path) -> io.File {
   loop {
     file = io.open_to_write(path)
+    if file.stat().kind is not :file { fail file.error(:not_file) }
     file.lock(0s)
 
     // Another game may have replaced the file, and let go of it, since it was opened.

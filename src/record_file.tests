@@ -93,3 +93,7 @@ test "a power cut at any point leaves whole lines, and every one that was saved"
   next.add(exit_mark(next.game))
   expect io.list_names(".") == ["mia"]
 }
+
+test "a device isn't a record" {
+  expect open("/dev/null") fails io.Error { reason: :not_file, .. }
+}
