@@ -97,6 +97,15 @@ tutor.process.kill()
 tutor.process.wait(30)
 wait_until(lambda: tutor.helpers() == [])
 
+# Nor do its helpers keep its record from the next game, even while one is stuck.
+tutor = Tutor("--record", "mia", "--puzzles", "30", "--seed", "5", oddity="hang")
+os.write(tutor.process.stdin.fileno(), b"y\n" * 30)
+tutor.await_hang()
+tutor.process.kill()
+tutor.process.wait(30)
+assert Tutor("--record", "mia").finish()[0] == 0
+wait_until(lambda: tutor.helpers() == [])
+
 # A system call that fails.
 tutor = Tutor(*LONG_CHECK, oddity="fail")
 assert tutor.finish() == (1, "", "whoholds: couldn't act out a scene: lock: No locks available\n")

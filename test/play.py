@@ -60,10 +60,10 @@ def newcomer_gets_in(puzzle):
     return succeeded
 
 
-def play(seed, count, is_honest):
+def play(seed, count, is_honest, options=()):
     """Returns the last screen. A student who isn't honest gives the wrong answer every time."""
-    tutor = subprocess.Popen([os.environ["PROGRAM"], f"--puzzles={count}", f"--seed={seed}"],
-                             stdin=subprocess.PIPE, stdout=subprocess.PIPE)
+    command = [os.environ["PROGRAM"], f"--puzzles={count}", f"--seed={seed}", *options]
+    tutor = subprocess.Popen(command, stdin=subprocess.PIPE, stdout=subprocess.PIPE)
     screen = ""
     while more := os.read(tutor.stdout.fileno(), 65536):
         screen += more.decode()
@@ -77,3 +77,8 @@ def play(seed, count, is_honest):
 for seed in [1, 2, 3]:
     assert "You got 40 of 40 right" in play(seed, 40, is_honest=True)
 assert "You got 0 of 20 right" in play(4, 20, is_honest=False)
+
+# One game teaches nothing for certain, and a student who's always right soon learns everything.
+reports = [play(seed, 14, is_honest=True, options=["--record", "mia"]) for seed in [5, 6, 7]]
+assert " unseen " not in reports[0] and reports[0].endswith("\n0 of 14 learned\n"), reports[0]
+assert reports[2].endswith("\n14 of 14 learned\n"), reports[2]
