@@ -37,8 +37,8 @@
   up no number.
 - A record that can't be read, is missing from a report, has a bad line or is in use by another game
   is refused with exit code 1, and nothing on standard output. A blank line or a CR is bad. A killed
-  game never blocks the next. If a line can't be saved, the game stops with 1 and doesn't show that
-  grade.
+  game never blocks the next, which waits half a second before it calls a record in use.
+- If a line can't be saved, the game stops with exit code 1 and doesn't show that grade.
 - A belief about the process or the descriptor that took a lock predicts nothing about a scene in
   which a second one takes that lock too. Nor does the belief that locks nest, if a lock changes its
   mode. Such a scene neither suggests the belief nor clears it.

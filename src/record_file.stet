@@ -9,6 +9,10 @@ import io
 import system { Disk }
 import ./record { GameNumber, Mark }
 
+// If a game is killed just as it starts its helpers, a child may keep its lock for a few
+// milliseconds more.
+const lock_patience = 500ms
+
 pub type RecordFile {
   pub readonly game: GameNumber,  // The number of the game that has it open.
   name: Text,                     // As the student gave it.
@@ -43,15 +47,15 @@ pub fn open(given: Path) -> (RecordFile, List<Mark>) {
   (RecordFile { game, name, path, file, contents }, marks)
 }
 
+// Fails with `busy` if another game has the record.
 fn open_locked(path: Path) -> io.File {
-  loop {
-    file = io.open_to_write(path)
-    if file.stat().kind is not :file { fail file.error(:not_file) }
-    file.lock(0s)
+  file = io.open_to_write(path)
+  if file.stat().kind is not :file { fail file.error(:not_file) }
+  file.lock(lock_patience)
 
-    // Another game may have replaced the file, and let go of it, since it was opened.
-    if leads_to(path, file) { return file }
-  }
+  // A game also lets go of a file that it has just replaced.
+  if not leads_to(path, file) { fail file.error(:busy) }
+  file
 }
 
 fn leads_to(path: Path, file: io.File) -> Bool {

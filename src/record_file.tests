@@ -1,4 +1,5 @@
 import system { FakeDisk }
+import tasks
 
 with Fs, Disk, FileInfo, FileControl = FakeDisk.new()
 
@@ -45,6 +46,23 @@ test "a record is in use by any name, through every save, until it's dropped" {
   _ = take file
   expect open_record().game == 2
   expect file_details.link_target("link") == "mia".bytes
+}
+
+test "a lock that's about to end is waited for, but not one that moves on to a new version" {
+  saves = each(false, true)
+  _ = tasks.map_index(2, player => {
+    if player == 0 {
+      var file = open_record()
+      _ = tasks.sleep(100ms)
+      if saves {
+        file.add(exit_mark(1))
+        _ = tasks.sleep(1m)
+      }
+    } else {
+      _ = tasks.sleep(50ms)
+      if saves { expect open("mia") fails Trouble { .. } } else { expect open_record().game == 1 }
+    }
+  })
 }
 
 test "a disk that fills at any byte leaves the record as it was, and no draft" {
