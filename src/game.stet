@@ -142,6 +142,14 @@ pub fn play(puzzle_count: Int, seed: Int, record_path: Path? = none) {
     }
 
     puzzle = inventor.invent(edit rng, student.next_lesson(edit rng), asked)
+    prove if student.grades.last() is some(latest) and not latest.is_right() {
+      latest.is_explained_by(puzzle.target)
+    }
+
+    prove if grades_given().last() is some(latest) and not latest.is_right() {
+      latest.is_explained_by(puzzle.target)
+    }
+
     io.write_stdout("\n=== Puzzle {number} of {puzzle_count} ===\n\n")
     answer = ask_about(puzzle.scene) else break
     asked.push(puzzle.scene)
@@ -164,6 +172,8 @@ pub fn play(puzzle_count: Int, seed: Int, record_path: Path? = none) {
 
 // Returns the student as their record has them, if they have one.
 fn enroll(record_path: Path?) -> (Student, RecordFile?) {
+  claim if succeeds { result.0.grades.is_empty() }
+
   path = record_path else return (Student.new(), none)
   (file, earlier) = record_file.open(path)
   (Student.new(file.game, earlier), file)

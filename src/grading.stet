@@ -44,7 +44,7 @@ pub fn Grade.is_explained_by(self, belief: Belief) -> Bool {
 pub fn Grade.mark(self, game: GameNumber) -> Mark {
   claim result.game == game and result.outcome == model.predict(@scene).outcome
   claim result.is_right == (@answer == model.predict(@scene).outcome)
-  claim every belief in Belief.all { result.tests(belief) == @tests(belief) }
+  claim every belief: Belief { result.tests(belief) == @tests(belief) }
 
   topics = Belief.all.filter(belief => @tests(belief))
   Mark { game, is_right: @is_right(), outcome: @observed.outcome, topics }

@@ -13,6 +13,12 @@ pub type Student {
   pub readonly grades: List<Grade> = [],
   pub readonly marks: List<Mark>,
 }
+  claim @grades.size <= @marks.size
+  claim if @grades.last() is some(latest) {
+    @marks.last() is some(mark)
+      and mark.is_right == latest.is_right()
+      and every belief: Belief { mark.tests(belief) == latest.tests(belief) }
+  }
 
 // What the next puzzle is for. It has to test one of `targets`, and may have up to `distractions`
 // steps that it could do without. If there's an `outcome`, that has to be its true answer.
@@ -98,6 +104,13 @@ fn Student.times_tested(self, belief: Belief) -> Size { @marks.count(mark => mar
 // Follows up the latest wrong answer, or else an earlier one, or else tries something new.
 pub fn Student.next_lesson(self, edit rng: Rng) -> Lesson {
   // After a wrong answer that some belief explains, the next lesson is on such a belief.
+  claim if @grades.last() is some(latest)
+      and any cause in Belief.all { latest.is_explained_by(cause) } {
+    not result.targets.is_empty()
+      and every belief in result.targets { latest.is_explained_by(belief) }
+  }
+
+  // That goes for an answer from an earlier game too.
   claim if @marks.last() is some(latest) and not latest.is_right and not latest.topics.is_empty() {
     not result.targets.is_empty() and every belief in result.targets { latest.tests(belief) }
   }
@@ -105,6 +118,17 @@ pub fn Student.next_lesson(self, edit rng: Rng) -> Lesson {
   // There's no new topic while any belief is suspected, and a follow-up has no distractions.
   claim if not @suspects().is_empty() {
     result.distractions == 0 and every belief in result.targets { @suspects().has(belief) }
+  }
+
+  // A new topic is one that this game hasn't tested, while there is one, and none of those has a
+  // lower standing.
+  claim if @suspects().is_empty() {
+    every target in result.targets { @is_most_needed(target) }
+  }
+
+  // Its puzzle has the one answer that could make it learned, if there's just one.
+  claim if @suspects().is_empty() {
+    every target in result.targets { result.outcome == missing_answer(@marks, target, @game) }
   }
 
   // There's always something to ask about.
@@ -132,12 +156,29 @@ pub fn Student.next_lesson(self, edit rng: Rng) -> Lesson {
 
 // The topics with the lowest standing of those that this game hasn't tested, or else all topics.
 fn Student.most_needed(self) -> List<Belief> {
-  untested = Belief.all.filter(topic => not @grades.any(graded => graded.tests(topic)))
+  claim every topic in result { @is_most_needed(topic) }
+
+  untested = Belief.all.filter(topic => not @is_tested_in_this_game(topic))
   lowest = untested.map(topic => Int(standing_of(@marks, topic))).min() else return Belief.all
   untested.filter(topic => Int(standing_of(@marks, topic)) == lowest)
 }
 
+spec fn Student.is_most_needed(self, topic: Belief) -> Bool {
+  every other in Belief.all {
+    if not @is_tested_in_this_game(other) {
+      not @is_tested_in_this_game(topic)
+        and Int(standing_of(@marks, topic)) <= Int(standing_of(@marks, other))
+    }
+  }
+}
+
+fn Student.is_tested_in_this_game(self, topic: Belief) -> Bool {
+  @grades.any(graded => graded.tests(topic))
+}
+
 fn Student.least_tested(self, beliefs: [Belief]) -> List<Belief> {
+  claim every belief in result { beliefs.has(belief) }
+
   untested_openers = beliefs.filter(belief => openers.has(belief) and @times_tested(belief) == 0)
   if not untested_openers.is_empty() { return untested_openers }
   fewest = beliefs.map(belief => @times_tested(belief)).min()
