@@ -125,6 +125,24 @@ pub fn play(puzzle_count: Int, seed: Int, record_path: Path? = none) {
 
   claim before Student.next_lesson(student, _) { identical(student.grades, grades_given()) }
 
+  // With a record, each grade is saved once, before it's shown. Its line has this game's number.
+  claim before feedback(_, _, _) {
+    if record_path is not none {
+      RecordFile.add.calls.size == grades_given().size and last RecordFile.add returned _
+    }
+  }
+
+  claim before RecordFile.add(file, mark) {
+    RecordFile.add.calls.size + 1 == grades_given().size
+      and last grading.grade returned some(graded)
+      and mark == graded.mark(file.game)
+      and not mark.topics.is_empty()
+  }
+
+  claim if record_path is none {
+    record_file.open never called and RecordFile.add never called
+  }
+
   // No scene follows one that failed, whose helpers might not have ended.
   claim before Stage.perform(_) {
     every Stage.perform(_) returned ending { ending is :performed(_) }
@@ -137,6 +155,9 @@ pub fn play(puzzle_count: Int, seed: Int, record_path: Path? = none) {
   for number in 1..=puzzle_count {
     invariant grading.grade.calls.size == ask_about.calls.size
     invariant identical(student.grades, grades_given())
+    invariant (kept is none) == (record_path is none)
+    invariant if kept is some(file) { file.game == student.game }
+    invariant RecordFile.add.calls.size == if record_path is none { 0 } else { student.grades.size }
     invariant if student.grades.last() is some(latest) and not latest.is_right() {
       any belief in Belief.all { latest.is_explained_by(belief) }
     }
@@ -172,7 +193,11 @@ pub fn play(puzzle_count: Int, seed: Int, record_path: Path? = none) {
 
 // Returns the student as their record has them, if they have one.
 fn enroll(record_path: Path?) -> (Student, RecordFile?) {
-  claim if succeeds { result.0.grades.is_empty() }
+  claim if succeeds {
+    result.0.grades.is_empty() and (result.1 is none) == (record_path is none)
+  }
+
+  claim if succeeds and result.1 is some(file) { file.game == result.0.game }
 
   path = record_path else return (Student.new(), none)
   (file, earlier) = record_file.open(path)

@@ -68,6 +68,8 @@ fn run(options: Options) -> u8 {
 
 // Prints nothing unless all of the records can be read.
 fn print_report(files: [cli.File]) {
+  claim never uses files except [files.read]
+
   text = match files {
     [only] => report.of_student(read_marks(only))
     else => report.of_class(files.map(file => Classmate.new(file.text(), read_marks(file))))

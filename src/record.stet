@@ -22,6 +22,9 @@ pub fn Mark.line(self) -> Text {
 
 // Returns the record with one more line.
 pub fn with_line(contents: [u8], mark: Mark) -> List<u8> {
+  claim result.starts_with(contents) and result.ends_with(mark.line())
+  claim result.size <= contents.size + 1 + mark.line().size
+
   missing_newline = if contents.is_empty() or contents.ends_with("\n") { "" } else { "\n" }
   concat([contents, missing_newline, mark.line()])
 }

@@ -64,12 +64,24 @@ fn leads_to(path: Path, file: io.File) -> Bool {
 
 // The line is durable when this returns. If it fails, the record has all of the line or none.
 pub fn RecordFile.add(edit self, mark: Mark) {
+  claim @game == old @game
+
+  // All that's saved is what the record had, and then the new line.
+  claim before RecordFile.replace(file, saved) { saved == record.with_line(file.contents, mark) }
+  claim if succeeds { RecordFile.replace returned _ }
+
   @replace(record.with_line(@contents, mark)) catch e {
     fail Trouble { file_name: @name, problem: "couldn't save a grade: {e}" }
   }
 }
 
 fn RecordFile.replace(edit self, take contents: List<u8>) {
+  claim if succeeds {
+    @contents == contents and RecordFile.publish(_, _, contents) returned _
+  }
+
+  claim if succeeds { io.sync_parent returned _ }
+
   folder = match Disk.open_to_change(:path(@path)) {
     :ok(handle) => handle
     :failed(reason) => fail @file.error(reason)
@@ -92,6 +104,15 @@ fn RecordFile.replace(edit self, take contents: List<u8>) {
 }
 
 fn RecordFile.publish(self, draft: io.File, contents: [u8]) {
+  // A draft only takes the record's name once it's whole, durable and locked.
+  claim before Disk.publish(_, _, _) {
+    io.File.add(draft, contents) returned _
+      and io.File.sync(draft) returned _
+      and io.File.lock(draft) returned _
+  }
+
+  claim if succeeds { Disk.publish returned :done }
+
   draft.add(contents)
   draft.sync()
   draft.lock(0s)

@@ -34,6 +34,9 @@ pub fn Student.new(game: GameNumber = 1, take earlier: List<Mark> = []) -> Stude
 }
 
 pub fn Student.record(edit self, take graded: Grade) {
+  claim identical(@grades, old @grades + [graded]) and @game == old @game
+  claim @marks == old @marks + [graded.mark(@game)]
+
   @marks.push(graded.mark(@game))
   @grades.push(graded)
 }
