@@ -42,10 +42,61 @@ the program.
 
     out/whoholds                       # play ten puzzles
     out/whoholds --puzzles 3 --seed 5  # the same seed and answers give the same puzzles
+    out/whoholds --record mia.txt      # go on from Mia's earlier games, and remember this one
+    out/whoholds report mia.txt        # what has Mia learned?
+    out/whoholds report class/*.txt    # where does a class need help?
     out/whoholds check --scenes 100    # does this machine agree with the model?
 
 Each scene runs in a new folder under `$TMPDIR` or /tmp. That should be on a local disk, since
 network file systems have other locking rules.
+
+## Topics
+Each mistaken belief is a topic, and a puzzle tests every topic whose belief gets it wrong. Their
+order breaks ties.
+
+| Topic | The mistaken belief |
+|-|-|
+| stray-close | A process-owned lock lasts until the descriptor that took it is closed. |
+| forgotten-child | A lock always ends when the process that took it exits. |
+| unlink | Locks go by the file's name, so a new file with that name is the same file. |
+| first-close | A lock always ends when the descriptor that took it is closed. |
+| any-close | Closing any descriptor for a file drops every kind of lock that the process took on it. |
+| inheritance | A child inherits its own copy of its parent's process-owned locks. |
+| child-unlock | Only the process that took a lock can unlock it. |
+| other-unlock | Unlocking any descriptor for a file drops the process's every lock of that kind on it. |
+| exit | A process that exits without unlocking leaves its lock behind. |
+| flock-apart | Locks of different kinds get in each other's way, just as locks of one kind do. |
+| fcntl-kinds | Locks of different kinds never get in each other's way. |
+| shared | A shared lock keeps out other shared locks. |
+| nesting | A lock that's taken twice has to be unlocked twice. |
+| upgrade | A process that's refused an exclusive lock always keeps its shared one. |
+
+## Records and reports
+`--record FILE` creates the record if it's missing, and adds a line for each graded puzzle:
+
+    3 wrong n first-close any-close
+
+That's the game's number, `right` or `wrong`, the true answer (`y` or `n`), and the topics tested,
+in the order above, with single spaces between. Numbers are positive and never fall. The tutor goes
+on from the record as if it were all one game, apart from the score, and ends with the student's
+report. A topic's standing is the first of these that fits:
+
+- **unseen:** no line names it.
+- **suspected:** its last line is wrong.
+- **learned:** it has a right `y` in one game and a right `n` in another, both later than every game
+  in which it was wrong.
+- **shaky:** it has been wrong.
+- **passed:** otherwise.
+
+`report FILE` gives each topic's standing, and how many of its lines were wrong. With several files,
+it counts each topic's students by standing, with the most suspected plus shaky first, and then has
+a line for each student. A report changes nothing, and works during a game. Only one game at a time
+can use a record. A record that's unreadable, in use or has a bad line is refused with exit code 1.
+
+Each line is saved by replacing the whole file, so the student has to be able to write in its
+folder, and another hard link to it keeps the old version. A game that's killed as it saves may
+leave a hidden draft there, which the next save removes. A record may be a symbolic link, unless
+that leads out of /tmp or `$TMPDIR`.
 
 ## What's proved
 In this list, what a belief predicts is what the tutor's model works out for it.
@@ -63,6 +114,15 @@ In this list, what a belief predicts is what the tutor's model works out for it.
   no new topic while a belief is suspected.
 - **The summary.** A belief is suspected from a wrong answer that it predicts until a right answer
   to a puzzle that it gets wrong. The summary prints the true rule for just those beliefs.
+- **Standing.** Given a record's lines, each topic's standing is as defined above. So none is
+  learned without both answers right, in different games, after the last game that missed it.
+- **New topics.** When nothing is suspected, the lesson is on a topic that this game hasn't tested,
+  while there is one, and none of those is ahead of it in the order shaky, unseen, passed, learned.
+  If just one true answer could make that topic learned, the puzzle has that answer.
+- **Saving.** With a record, each grade is saved once before it's shown, with the right verdict,
+  true answer and topics. A save keeps what the record had, and only replaces it with a draft that
+  has been written, synced and locked. Without a record, the game opens and saves none. A report
+  only reads files.
 - **`check`.** It acts out as many scenes as it was asked to, and finds agreement only if each report
   equals the model's prediction at every step. The count that it prints and its exit code are only
   tested.
@@ -76,7 +136,8 @@ written.
 
 ## What's checked on every call
 The search for a puzzle isn't proved to end. A scene is only asked once it's been checked that the
-lesson's belief gets it wrong, and that it has at most eight steps.
+lesson's belief gets it wrong, that it has any true answer that the lesson needs, and that it has at
+most eight steps.
 
 ## What's only tested
 - That the model matches Linux, on 900 random scenes (test/agreement.sh), and that a helper takes
@@ -92,6 +153,11 @@ lesson's belief gets it wrong, and that it has at most eight steps.
 - That the printed calls are those of the scene that's acted out, and that y and n mean what they
   say. A separate player makes the printed calls itself, and has to get every answer right
   (test/play.py).
-- That a playable puzzle is found for each belief, which of several beliefs comes first, and which
-  new topic is chosen.
+- That a playable puzzle is found for each belief with either true answer, which of several beliefs
+  comes first, and which of several equal new topics is chosen.
+- The text of a record, as it's written and read, a game's number, and that a game starts from the
+  lines that were read. The reports' counts, order and layout.
+- That a record stays whole through a power cut or a full disk (src/record_file.tests), or a kill,
+  and that it's kept from a second game, but not by a killed one (test/records.py).
+- That a game without a record is as it was before there were records, on three long games.
 - The wording of steps, replays and beliefs, and that wrapping a paragraph keeps its words.
