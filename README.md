@@ -120,9 +120,9 @@ In this list, what a belief predicts is what the tutor's model works out for it.
   while there is one, and none of those is ahead of it in the order shaky, unseen, passed, learned.
   If just one true answer could make that topic learned, the puzzle has that answer.
 - **Saving.** With a record, each grade is saved once before it's shown, with the right verdict,
-  true answer and topics. A save keeps what the record had, and only replaces it with a draft that
-  has been written, synced and locked. Without a record, the game opens and saves none. A report
-  only reads files.
+  true answer and topics. A save keeps the bytes that the game had read or saved before, and only
+  replaces the record with a draft that has been written, synced and locked. Without a record, the
+  game opens and saves none. A report only reads files.
 - **`check`.** It acts out as many scenes as it was asked to, and finds agreement only if each report
   equals the model's prediction at every step. The count that it prints and its exit code are only
   tested.
