@@ -1,22 +1,25 @@
 # Notes
 
 ## Open questions about the spec
-- A record's numbers have no stated limit. One above 9223372036854775807 is taken to be a bad line,
-  and a game is refused if its own number would be. Leading zeros are allowed.
-- Nothing says what a game does if its record is edited, moved or removed meanwhile. It stops with
-  exit code 1 at its next grade, and saves nothing over the change.
+- If a record ends with a wrong answer, and `--topics` names none of that line's topics, should the
+  first puzzle still follow it up? It doesn't, since the owner said that a suspected topic that
+  wasn't chosen doesn't hold up the others. That's the one exception to rule 5.
 
 ## Rules that must always hold
 1. I'm only graded on a puzzle if the tutor's model and the real processes agree about it.
 2. The tutor only suggests a mistaken belief if it predicts the answer that I gave.
 3. No lock or helper from one scene survives into the next.
 4. The puzzle that's acted out and graded is the one that I was shown.
-5. After a wrong answer, my next puzzle tests a belief that would explain it.
+5. After a wrong answer, my next puzzle tests a belief that would explain it, unless I start a new
+   game and choose none of those beliefs' topics.
 6. However a game ends, even killed or on a full disk, my record is still valid, keeps its earlier
    lines, and has every grade that I was shown, once.
 7. I'm never said to have learned a topic without getting both answers right, in different games,
    after the last game in which I missed it.
 8. Without a record, the same seed and answers give the same game as before there were records.
+9. My record's line for a puzzle names every topic that it tested, chosen or not.
+10. Without `--topics`, the same seed, record and answers give the same game as before there was
+    that option.
 
 ## Other rules
 - Every lock covers the whole file. There are no byte ranges.
@@ -29,23 +32,34 @@
   and the forgotten child, and later ones are drawn from the beliefs that have been tested least.
 - With a record, suspicion, follow-ups, the ranking of beliefs, distractions and the summary's rules
   go by the recorded games and this one together. The score counts this game alone.
-- When nothing is suspected, the puzzle is on a topic that this game hasn't tested, while there is
-  one: shaky first, then unseen, passed and learned. Among equals, and once all have been tested,
-  it's chosen as any new topic is.
-- Where just one of the two true answers could make the chosen topic learned, the puzzle has it.
+- When no chosen topic is suspected, the puzzle is on one that this game hasn't tested, while there
+  is one: shaky first, then unseen, passed and learned. Among equals, and once all have been tested,
+  it's picked as any new topic is. Without `--topics`, all fourteen are chosen.
+- Where just one of the two true answers could make a new topic learned, the puzzle has it.
+- With `--topics`, every puzzle tests a chosen topic, and the rules here for picking a puzzle apply
+  to the chosen topics alone. Suggestions, the run of right answers, the summary and the report
+  still go by all fourteen. The choice isn't saved.
+- The order of the names in `--topics` makes no difference, and nor does a repeat. If the option is
+  given twice, the last one counts, as for `--seed`.
+- An unknown or empty name in `--topics` exits with 2 under any command, before a record is opened.
+  The error gives each unknown name, and lists the topics. Names are matched exactly. A valid choice
+  makes no difference to `report` or `check`.
 - A game's number is one above that of its record's last line, or 1. So a game with no grade uses
-  up no number.
+  up no number. It may have leading zeros. One above 9223372036854775807 makes a bad line, and a
+  game is refused if its own number would be.
 - A record that can't be read, is missing from a report, has a bad line or is in use by another game
   is refused with exit code 1, and nothing on standard output. A blank line or a CR is bad. A killed
   game never blocks the next, which waits half a second before it calls a record in use.
-- If a line can't be saved, the game stops with exit code 1 and doesn't show that grade.
+- If a line can't be saved, the game stops with exit code 1 and doesn't show that grade. If its
+  record is edited, moved or removed, it stops so at its next grade, and saves nothing over the
+  change.
 - A belief about the process or the descriptor that took a lock predicts nothing about a scene in
   which a second one takes that lock too. Nor does the belief that locks nest, if a lock changes its
   mode. Such a scene neither suggests the belief nor clears it.
 - For a belief, a child's inherited descriptor is a copy, and not the one that took its parent's
   lock. An exit is believed to leave behind any lock that the process holds, even an inherited one.
 - A belief is suspected until the student is right about a puzzle that it gets wrong. There's no new
-  topic while any is suspected, and the summary gives the true rule for each that still is.
+  topic while a chosen one is suspected, and the summary gives the true rule for each that still is.
 - If several beliefs fit an answer, the one with the most wrong answers over right ones comes first,
   and the next puzzle tries to tell the leaders apart.
 - Every two right answers in a row allow one more distracting step, up to three, if it fits in the
