@@ -95,6 +95,22 @@ test "without a record, a seed and its answers give the game that they always di
   expect codec.hex(sha256.sha256(Stdout.out)).first_bytes(16) == digest
 }
 
+const ends_right = "1 wrong y unlink exit\n1 right y unlink\n2 right y unlink shared\n"
+const ends_wrong = "1 right y upgrade\n2 wrong n nesting\n2 wrong n first-close any-close\n"
+
+// The digests are of what the tutor printed and saved before topics could be chosen.
+test "with no choice of topics, a seed, record and answers give the game that they always did" {
+  set_time_limit(120s)
+  (earlier, answers, digest) = each(
+    (ends_right, "yyyyyyyyyyyyyyyy", "3b94083b6ed06f8d"),
+    (ends_wrong, "nnnnyynnyynyynny", "227107bfc3bd126d"),
+  )
+
+  io.save("mia", earlier)
+  with Stage = FakeStage {}, Stdin = typed(answers) { play(answers.size, 3, "mia") }
+  expect codec.hex(sha256.sha256(Stdout.out + io.read("mia"))).first_bytes(16) == digest
+}
+
 fn on_one_line(text: Str) -> Text { text.words().list().join(" ") }
 
 // The beliefs whose words are on the screen, after `lead`.
