@@ -3,6 +3,7 @@ import io
 import random
 import system
 import ./belief { Belief }
+import ./choice { Choice }
 import ./grading { Grade }
 import ./inventor
 import ./record_file { RecordFile }
@@ -34,8 +35,8 @@ const disagreement = """
   That can happen if the temporary folder isn't on a local disk. Try setting TMPDIR to one that is.
   """
 
-// The same seed, record and answers give the same puzzles.
-pub fn play(puzzle_count: Int, seed: Int, record_path: Path? = none) {
+// The same seed, record, topics and answers give the same puzzles.
+pub fn play(puzzle_count: Int, seed: Int, record_path: Path? = none, chosen: Choice = Belief.all) {
   // What's graded is the scene that was asked about, the answer that was given, and what the stage
   // reported of that same scene.
   claim before grading.grade(scene, given, _) {
@@ -114,16 +115,27 @@ pub fn play(puzzle_count: Int, seed: Int, record_path: Path? = none) {
     }
   }
 
-  // Every puzzle is invented for the lesson that was just chosen, from all of the grades so far.
+  // Every puzzle tests a chosen topic.
+  claim before ask_about(next) {
+    any topic in chosen {
+      model.believed_outcome(next, topic) is some(believed)
+        and believed != model.predict(next).outcome
+    }
+  }
+
+  // Every puzzle is invented for the lesson that was just picked, from all of the chosen topics and
+  // all of the grades so far.
   claim before ask_about(next) {
     last inventor.invent returned puzzle and puzzle.scene == next
   }
 
   claim before inventor.invent(_, lesson, _) {
-    last Student.next_lesson returned chosen and chosen == lesson
+    last Student.next_lesson returned picked and picked == lesson
   }
 
-  claim before Student.next_lesson(student, _) { identical(student.grades, grades_given()) }
+  claim before Student.next_lesson(student, _, among) {
+    identical(student.grades, grades_given()) and among == chosen
+  }
 
   // With a record, each grade is saved once, before it's shown. Its line has this game's number.
   claim before feedback(_, _, _) {
@@ -159,10 +171,10 @@ pub fn play(puzzle_count: Int, seed: Int, record_path: Path? = none) {
     invariant if kept is some(file) { file.game == student.game }
     invariant RecordFile.add.calls.size == if record_path is none { 0 } else { student.grades.size }
     invariant if student.grades.last() is some(latest) and not latest.is_right() {
-      any belief in Belief.all { latest.is_explained_by(belief) }
+      any belief in chosen { latest.is_explained_by(belief) }
     }
 
-    puzzle = inventor.invent(edit rng, student.next_lesson(edit rng), asked)
+    puzzle = inventor.invent(edit rng, student.next_lesson(edit rng, chosen), asked)
     prove if student.grades.last() is some(latest) and not latest.is_right() {
       latest.is_explained_by(puzzle.target)
     }

@@ -223,3 +223,32 @@ test "a grade that can't be saved isn't shown, and ends the game"
   expect Stage.scenes.size == 1 and io.read_text("mia") == ""
   expect not printed().contains("Right!")
 }
+
+test "any one topic is enough for a whole game" with Stage = FakeStage {}, Stdin = typed("ynyn") {
+  set_time_limit(120s)
+  topic = each(Belief.all)
+  play(4, seed, chosen: [topic])
+  expect Stage.scenes.size == 4 and Stage.scenes.all(scene => inventor.catches(scene, topic))
+}
+
+test "a game on chosen topics still records, suggests and reviews every topic that it tests"
+    with Stage = FakeStage {}, Stdin = typed("y") {
+  io.save("mia", "1 wrong n nesting\n")
+  play(1, seed, "mia", [:first_close_releases])
+  expect io.read_text("mia") == "1 wrong n nesting\n2 wrong n first-close any-close\n"
+
+  output = printed()
+  (screen, some(ending)) = output.cut_text("=== You got") else panic("{output}")
+  expect shown_after(screen, "", belief => belief.statement())
+    == [:first_close_releases, :any_close_releases]
+  expect shown_after(ending, "- ", belief => belief.correction())
+    == [:first_close_releases, :any_close_releases, :locks_nest]
+  expect ending.ends_with(report.of_student(record.parse("mia", io.read("mia"))))
+}
+
+test "a choice lasts for one game" with Stage = FakeStage {}, Stdin = typed("yy") {
+  io.save("mia", "1 wrong y unlink\n")
+  play(1, seed, "mia", [:exit_leaves_stale_lock])
+  play(1, seed, "mia")
+  expect io.read_text("mia") == "1 wrong y unlink\n2 right y exit\n3 right y unlink\n"
+}

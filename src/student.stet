@@ -1,6 +1,7 @@
 // What the tutor makes of a student. It's all worked out from their marks.
 import random { Rng }
 import ./belief { Belief }
+import ./choice { Choice }
 import ./grading { Grade }
 import ./model
 import ./record { GameNumber, Mark }
@@ -104,33 +105,36 @@ fn Student.evidence_for(self, belief: Belief) -> Int {
 
 fn Student.times_tested(self, belief: Belief) -> Size { @marks.count(mark => mark.tests(belief)) }
 
-// Follows up the latest wrong answer, or else an earlier one, or else tries something new.
-pub fn Student.next_lesson(self, edit rng: Rng) -> Lesson {
-  // After a wrong answer that some belief explains, the next lesson is on such a belief.
+// Among the chosen topics, follows up the latest wrong answer, or else an earlier one, or else
+// tries something new.
+pub fn Student.next_lesson(self, edit rng: Rng, chosen: Choice) -> Lesson {
+  claim every target in result.targets { chosen.has(target) }
+
+  // After a wrong answer that a chosen belief explains, the next lesson is on such a belief.
   claim if @grades.last() is some(latest)
-      and any cause in Belief.all { latest.is_explained_by(cause) } {
+      and any cause in chosen { latest.is_explained_by(cause) } {
     not result.targets.is_empty()
       and every belief in result.targets { latest.is_explained_by(belief) }
   }
 
   // That goes for an answer from an earlier game too.
-  claim if @marks.last() is some(latest) and not latest.is_right and not latest.topics.is_empty() {
+  claim if @marks.last() is some(latest) and any cause in chosen { latest.misses(cause) } {
     not result.targets.is_empty() and every belief in result.targets { latest.tests(belief) }
   }
 
-  // There's no new topic while any belief is suspected, and a follow-up has no distractions.
-  claim if not @suspects().is_empty() {
+  // There's no new topic while a chosen one is suspected, and a follow-up has no distractions.
+  claim if @suspects_any(chosen) {
     result.distractions == 0 and every belief in result.targets { @suspects().has(belief) }
   }
 
-  // A new topic is one that this game hasn't tested, while there is one, and none of those has a
-  // lower standing.
-  claim if @suspects().is_empty() {
-    every target in result.targets { @is_most_needed(target) }
+  // Otherwise it's on a chosen topic that this game hasn't tested, while there is one, and none of
+  // those has a lower standing.
+  claim if not @suspects_any(chosen) {
+    every target in result.targets { @is_most_needed(target, chosen) }
   }
 
   // Its puzzle has the one answer that could make it learned, if there's just one.
-  claim if @suspects().is_empty() {
+  claim if not @suspects_any(chosen) {
     every target in result.targets { result.outcome == missing_answer(@marks, target, @game) }
   }
 
@@ -138,18 +142,24 @@ pub fn Student.next_lesson(self, edit rng: Rng) -> Lesson {
   claim not result.targets.is_empty()
 
   just_suggested: List<Belief> = if @marks.last() is some(latest) and not latest.is_right {
-    @likeliest_first(latest.topics)
+    @likeliest_first(latest.topics.filter(topic => chosen.has(topic)))
   } else {
     []
   }
 
-  suspects = if just_suggested.is_empty() { @suspects() } else { just_suggested }
+  suspects = if just_suggested.is_empty() {
+    @suspects().filter(topic => chosen.has(topic))
+  } else {
+    just_suggested
+  }
+
   if suspects.first() is some(likeliest) {
     targets = suspects.filter(belief => @evidence_for(belief) == @evidence_for(likeliest))
     return Lesson { targets, distractions: 0 }
   }
 
-  target = rng.choice(@least_tested(@most_needed())) else panic("some belief is the least tested")
+  target =
+    rng.choice(@least_tested(@most_needed(chosen))) else panic("some belief is the least tested")
   Lesson {
     targets: [target],
     distractions: min(@streak() / 2, max_distractions),
@@ -157,17 +167,23 @@ pub fn Student.next_lesson(self, edit rng: Rng) -> Lesson {
   }
 }
 
-// The topics with the lowest standing of those that this game hasn't tested, or else all topics.
-fn Student.most_needed(self) -> List<Belief> {
-  claim every topic in result { @is_most_needed(topic) }
+spec fn Student.suspects_any(self, chosen: [Belief]) -> Bool {
+  any topic in chosen { @suspects().has(topic) }
+}
 
-  untested = Belief.all.filter(topic => not @is_tested_in_this_game(topic))
-  lowest = untested.map(topic => Int(standing_of(@marks, topic))).min() else return Belief.all
+// The chosen topics with the lowest standing of those that this game hasn't tested, or else all the
+// chosen topics.
+fn Student.most_needed(self, chosen: Choice) -> List<Belief> {
+  claim every topic in result { chosen.has(topic) and @is_most_needed(topic, chosen) }
+
+  in_order = Belief.all.filter(topic => chosen.has(topic))
+  untested = in_order.filter(topic => not @is_tested_in_this_game(topic))
+  lowest = untested.map(topic => Int(standing_of(@marks, topic))).min() else return in_order
   untested.filter(topic => Int(standing_of(@marks, topic)) == lowest)
 }
 
-spec fn Student.is_most_needed(self, topic: Belief) -> Bool {
-  every other in Belief.all {
+spec fn Student.is_most_needed(self, topic: Belief, chosen: [Belief]) -> Bool {
+  every other in chosen {
     if not @is_tested_in_this_game(other) {
       not @is_tested_in_this_game(topic)
         and Int(standing_of(@marks, topic)) <= Int(standing_of(@marks, other))

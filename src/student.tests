@@ -10,9 +10,9 @@ fn Student.answer(edit self, scene: Scene, answer: Outcome) -> List<Belief> {
   @suggestions(graded)
 }
 
-fn Student.lesson(self) -> Lesson {
+fn Student.lesson(self, chosen: Choice = Belief.all) -> Lesson {
   var rng = random.new(1)
-  @next_lesson(edit rng)
+  @next_lesson(edit rng, chosen)
 }
 
 const forgot_the_child: List<Belief> = [
@@ -104,11 +104,11 @@ test "a run of right answers carries over from earlier games" {
 }
 
 // The topics that the next lesson may be on, by any seed.
-fn Student.possible_topics(self) -> List<Text> {
+fn Student.possible_topics(self, chosen: Choice = Belief.all) -> List<Text> {
   var targets = Set<Belief>()
   for seed in 0..100 {
     var rng = random.new(seed)
-    targets.extend(@next_lesson(edit rng).targets)
+    targets.extend(@next_lesson(edit rng, chosen).targets)
   }
 
   Belief.all.filter(belief => targets.has(belief)).map(belief => belief.topic)
@@ -148,4 +148,56 @@ test "a learned topic comes before any that this game has tested, with either an
   _ = student.answer(stray_close(:process_owned), :gets_in)
   expect student.possible_topics().join(" ") == others
   expect student.lesson().outcome is none
+}
+
+const unlink_and_exit: Choice = [:guards_the_name, :exit_leaves_stale_lock]
+
+test "an opener only comes first if it's chosen" {
+  expect Student.new().possible_topics(unlink_and_exit) == ["unlink", "exit"]
+  expect Student.new().possible_topics([:locks_nest, :dies_with_its_taker]) == ["forgotten-child"]
+}
+
+test "a wrong answer is followed up by its chosen topics, even if another fits it better" {
+  var student = Student.new()
+  _ = student.answer(stray_close(:whole_file), :gets_in)
+  expect student.answer(forgotten_child(:whole_file), :gets_in).first() == :any_close_releases
+  expect student.lesson([:locks_nest, :first_close_releases])
+    == Lesson { targets: [:first_close_releases], distractions: 0 }
+}
+
+test "a chosen suspect comes first, even if the last wrong answer was on another topic" {
+  student = returning("1 wrong y exit\n1 wrong n nesting\n1 wrong n nesting")
+  expect student.lesson(unlink_and_exit)
+    == Lesson { targets: [:exit_leaves_stale_lock], distractions: 0 }
+}
+
+test "a suspect that isn't chosen holds up neither a new topic nor the answer that it needs" {
+  after_the_miss = each("", "2 right y shared")
+  student = returning("1 wrong y unlink\n2 right y unlink\n2 wrong n nesting\n{after_the_miss}")
+  expect student.lesson(unlink_and_exit)
+    == Lesson { targets: [:guards_the_name], distractions: 0, outcome: :kept_out }
+}
+
+test "a learned topic that's chosen comes before a shaky one that isn't" {
+  student = returning("1 wrong y shared\n1 right y exit shared\n2 right n exit")
+  expect student.possible_topics([:exit_leaves_stale_lock]) == ["exit"]
+}
+
+test "once this game has tested every chosen topic, the least tested comes round again" {
+  var student = Student.new()
+  _ = student.answer(locked_then(:whole_file, [ann(:unlink)]), :gets_in)
+  expect student.possible_topics(unlink_and_exit) == ["exit"]
+  for _ in 0..2 {
+    _ = student.answer(locked_then(:whole_file, [ann(:exit)]), :gets_in)
+  }
+
+  expect student.possible_topics(unlink_and_exit) == ["unlink"]
+}
+
+test "the order of the chosen topics makes no difference, and nor does a repeat" (
+  marks: List<Mark>,
+  chosen: Choice,
+) {
+  student = Student.new(1, marks)
+  expect student.lesson(chosen.reversed() + chosen) == student.lesson(chosen)
 }
