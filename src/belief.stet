@@ -20,6 +20,10 @@ pub table Belief              | topic: Str {
   refused_upgrade_keeps_lock  | "upgrade"
 }
 
+pub fn Belief.of_topic(name: Str) -> Belief? {
+  Belief.all.first_where(belief => belief.topic == name)
+}
+
 // Completes "You may believe that …". It has to say what the model does with the belief.
 pub fn Belief.statement(self) -> Str {
   match self {

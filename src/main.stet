@@ -2,6 +2,8 @@ import cli
 import io
 import random
 import system
+import ./belief { Belief }
+import ./choice { Choice }
 import ./game
 import ./helper
 import ./improviser
@@ -14,9 +16,10 @@ import ./troupe
 // A game about Linux file locks, whose puzzles are acted out by real processes.
 // With no command, it plays.
 data Options {
-  puzzles: Count = 10,  // how many puzzles to play
-  seed: Int?,           // make up the same scenes as another run did
-  record: cli.File?,    // go on from a student's record, and add this game's grades to it
+  puzzles: Count = 10,   // how many puzzles to play
+  seed: Int?,            // make up the same scenes as another run did
+  record: cli.File?,     // go on from a student's record, and add this game's grades to it
+  topics: cli.AnyText?,  // play only on these topics, such as unlink,exit
   command: Command?,
 }
 
@@ -32,7 +35,10 @@ data Check {
 type Count = Int where it >= 1, "has to be 1 or more"
 type Records = List<cli.File> where it.size > 0, "needs a record"
 
-Options is cli.Cli { record as "--record FILE", command as "COMMAND" }
+Options is cli.Cli {
+  record as "--record FILE", topics as "--topics NAMES", command as "COMMAND"
+}
+
 Check is cli.Cli
 
 // These are longer than any puzzle, so that they reach more states.
@@ -44,12 +50,21 @@ claim never uses programs except [troupe.with_troupe, helper.serve]
 
 fn main() -> u8 {
   options = cli.read<Options>("whoholds") catch e { return cli.report(e) }
+  chosen = chosen_topics(options) catch e {
+    return io.report(2, "whoholds: --topics: {system.unquoted_line("{e}")}")
+  }
+
   with Stage = RealStage {} {
-    run(options) catch e { io.report(1, "whoholds: {system.unquoted_line("{e}")}") }
+    run(options, chosen) catch e { io.report(1, "whoholds: {system.unquoted_line("{e}")}") }
   }
 }
 
-fn run(options: Options) -> u8 {
+fn chosen_topics(options: Options) -> Choice {
+  list = options.topics else return Belief.all
+  choice.parse(list.text())
+}
+
+fn run(options: Options, chosen: Choice) -> u8 {
   // Under no command does a scene follow one that failed, whose helpers might not have ended.
   claim before Stage.perform(_) {
     every Stage.perform(_) returned ending { ending is :performed(_) }
@@ -57,7 +72,7 @@ fn run(options: Options) -> u8 {
 
   seed = options.seed else Random.below(1_000_000)
   match options.command {
-    none => game.play(options.puzzles, seed, options.record?.path())
+    none => game.play(options.puzzles, seed, options.record?.path(), chosen)
     some(:report(files)) => print_report(files)
     some(:check(wanted)) => if not check(wanted.scenes, seed) { return 1 }
     some(:helper) => helper.serve()

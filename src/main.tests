@@ -196,3 +196,139 @@ test "during a game, its record can be reported on but not played, until it's ki
     expect next.exit_code == 0 and next.stdout.ends_with(".\n\n{before.stdout}")
   })
 }
+
+const introduction = """
+  Each puzzle is a short scene about one file, which is locked in three ways:
+
+    whole-file     flock(2)
+    process-owned  fcntl(2) with F_SETLK, the classic POSIX lock
+    open-file      fcntl(2) with F_OFD_SETLK
+
+  Every lock covers the whole file, and no call waits: a lock is granted or
+  refused at once. Every open is for reading and writing, and creates the file if
+  it's missing. Ann and Ben are unrelated processes, and so is the newcomer. A
+  process keeps running unless it's seen to exit.
+
+  Answer y if the newcomer gets its lock, or n if it's kept out. Type q to stop.
+
+
+  """
+
+const short_record = """
+  1 right y stray-close
+  1 wrong n forgotten-child first-close
+  1 right n forgotten-child
+  1 right y unlink
+  2 right n unlink
+
+  """
+
+const short_report = """
+  Topic            Standing   Missed
+  stray-close      passed     0 of 1
+  forgotten-child  shaky      1 of 2
+  unlink           learned    0 of 2
+  first-close      suspected  1 of 1
+  any-close        unseen     0 of 0
+  inheritance      unseen     0 of 0
+  child-unlock     unseen     0 of 0
+  other-unlock     unseen     0 of 0
+  exit             unseen     0 of 0
+  flock-apart      unseen     0 of 0
+  fcntl-kinds      unseen     0 of 0
+  shared           unseen     0 of 0
+  nesting          unseen     0 of 0
+  upgrade          unseen     0 of 0
+
+  1 of 14 learned
+
+  """
+
+const all_topics = "stray-close,forgotten-child,unlink,first-close,any-close,inheritance,"
+  + "child-unlock,other-unlock,exit,flock-apart,fcntl-kinds,shared,nesting,upgrade"
+
+test "naming all fourteen topics is the same as naming none" with scenarios {
+  puzzle = """
+    === Puzzle 1 of 10 ===
+
+      1. Ann opens app.lock                   fd1 = open("app.lock")
+      2. Ann tries a shared whole-file lock   flock(fd1, LOCK_SH | LOCK_NB)
+      3. Ann forks a child, Cal               fork()
+      4. Ann exits                            exit(0)
+      Then a newcomer opens app.lock          fd = open("app.lock")
+      and tries an exclusive whole-file lock  flock(fd, LOCK_EX | LOCK_NB)
+
+    Does the newcomer get in? [y/n/?/q] 
+    === You got 0 of 0 right ===
+
+    """
+
+  with_records([], () => {
+    expect run_command(each("--topics {all_topics} --seed 3", "--seed 3"), input: "q\n")
+      == CommandResult { stdout: "Who Holds the Lock Now (seed 3)\n\n{introduction}{puzzle}" }
+  })
+}
+
+test "so is naming them backward, with a repeat, for a game with a record" with scenarios {
+  puzzle = """
+    === Puzzle 1 of 10 ===
+
+      1. Ann opens app.lock                   fd1 = open("app.lock")
+      2. Ann forks a child, Cal               fork()
+      3. Ann tries a shared whole-file lock   flock(fd1, LOCK_SH | LOCK_NB)
+      4. Ann exits                            exit(0)
+      Then a newcomer opens app.lock          fd = open("app.lock")
+      and tries an exclusive whole-file lock  flock(fd, LOCK_EX | LOCK_NB)
+
+    Does the newcomer get in? [y/n/?/q] 
+    === You got 0 of 0 right ===
+
+    Rules that are worth another look:
+      - Closing releases a whole-file or open-file lock only once every duplicated
+        or inherited copy of its descriptor has been closed too.
+
+
+    """
+
+  stdout = "Who Holds the Lock Now (seed 8)\n\n{introduction}{puzzle}{short_report}"
+  backward = all_topics.split(',').list().reversed().join(",")
+  with_records([("mia.txt", short_record)], () => {
+    option = each("--topics {backward},exit", "")
+    expect run_command("{option} --seed 8 --record mia.txt", input: "q\n")
+      == CommandResult { stdout }
+  })
+}
+
+test "a game is on the topics that were named" with scenarios {
+  with_records([("mia.txt", short_record)], () => {
+    playing = run_command("--topics unlink {each("", "--record mia.txt")} --seed 8", input: "q\n")
+    expect playing.exit_code == 0 and playing.stdout.contains("unlinks app.lock")
+  })
+}
+
+test "a choice of topics makes no difference to a report" with scenarios {
+  with_records([("mia.txt", short_record)], () => {
+    expect run_command("--topics exit report mia.txt") == CommandResult { stdout: short_report }
+  })
+}
+
+test "an unknown or empty topic is named, with all the real ones, and no record is created"
+    with scenarios {
+  (list, named) = each(
+    ("exit,unlinking", `"unlinking"`),
+    ("unlink,,exit", `""`),
+    ("", `""`),
+    ("unlink, exit", `" exit"`),
+    ("-exit,shared,nest", `"-exit" or "nest"`),
+  )
+
+  stderr = "whoholds: --topics: there's no topic called {named}. "
+    + "The topics are {all_topics.replace(",", ", ")}\n"
+  with_records([], () => {
+    rest = each("", "--record new.txt", "report new.txt")
+    expect run_command("--topics '{list}' {rest}", input: "y\n")
+      == CommandResult { exit_code: 2, stderr }
+    expect read_file("new.txt") is none
+    expect_refusal("report new.txt", "new.txt")
+  })
+}

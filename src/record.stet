@@ -73,7 +73,7 @@ fn parse_line(line: [u8], earliest_game: GameNumber) -> Mark? {
 fn parse_topics(names: [Str]) -> List<Belief>? {
   var topics = List<Belief>()
   for name in names {
-    topic = try Belief.all.first_where(belief => belief.topic == name)
+    topic = try Belief.of_topic(name)
     if topics.last() is some(previous) and Int(previous) >= Int(topic) { return none }
     topics.push(topic)
   }
