@@ -141,18 +141,7 @@ pub fn Student.next_lesson(self, edit rng: Rng, chosen: Choice) -> Lesson {
   // There's always something to ask about.
   claim not result.targets.is_empty()
 
-  just_suggested: List<Belief> = if @marks.last() is some(latest) and not latest.is_right {
-    @likeliest_first(latest.topics.filter(topic => chosen.has(topic)))
-  } else {
-    []
-  }
-
-  suspects = if just_suggested.is_empty() {
-    @suspects().filter(topic => chosen.has(topic))
-  } else {
-    just_suggested
-  }
-
+  suspects = @to_follow_up(chosen)
   if suspects.first() is some(likeliest) {
     targets = suspects.filter(belief => @evidence_for(belief) == @evidence_for(likeliest))
     return Lesson { targets, distractions: 0 }
@@ -167,6 +156,23 @@ pub fn Student.next_lesson(self, edit rng: Rng, chosen: Choice) -> Lesson {
   }
 }
 
+// The chosen topics that the latest answer missed, or else all of the chosen suspects, likeliest
+// first.
+fn Student.to_follow_up(self, chosen: Choice) -> List<Belief> {
+  claim result.is_empty() == not @suspects_any(chosen)
+  claim every topic in result { chosen.has(topic) and @suspects().has(topic) }
+  claim if @marks.last() is some(latest) and any cause in chosen { latest.misses(cause) } {
+    not result.is_empty() and every topic in result { latest.tests(topic) }
+  }
+
+  if @marks.last() is some(latest) and not latest.is_right {
+    just_missed = latest.topics.filter(topic => chosen.has(topic))
+    if not just_missed.is_empty() { return @likeliest_first(just_missed) }
+  }
+
+  @suspects().filter(topic => chosen.has(topic))
+}
+
 spec fn Student.suspects_any(self, chosen: [Belief]) -> Bool {
   any topic in chosen { @suspects().has(topic) }
 }
@@ -178,6 +184,10 @@ fn Student.most_needed(self, chosen: Choice) -> List<Belief> {
 
   in_order = Belief.all.filter(topic => chosen.has(topic))
   untested = in_order.filter(topic => not @is_tested_in_this_game(topic))
+  prove every topic: Belief {
+    untested.has(topic) == (chosen.has(topic) and not @is_tested_in_this_game(topic))
+  }
+
   lowest = untested.map(topic => Int(standing_of(@marks, topic))).min() else return in_order
   untested.filter(topic => Int(standing_of(@marks, topic)) == lowest)
 }
