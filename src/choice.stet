@@ -16,6 +16,16 @@ pub UnknownTopics is Shown {
 
 // Reads a list such as "unlink,exit". An empty name is as unknown as any other.
 pub fn parse(list: Str) -> Choice {
+  claim succeeds == every name in list.split(',').list() {
+    any belief in Belief.all { belief.topic == name }
+  }
+
+  claim if succeeds {
+    every belief: Belief {
+      result.has(belief) == list.split(',').list().has(belief.topic)
+    }
+  }
+
   names = list.split(',').list()
   unknown = names.filter(name => Belief.of_topic(name) is none)
   if not unknown.is_empty() { fail UnknownTopics { names: unknown.map(name => copy name) } }

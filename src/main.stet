@@ -49,6 +49,9 @@ const checked_scene_length = 16
 claim never uses programs except [troupe.with_troupe, helper.serve]
 
 fn main() -> u8 {
+  // No command starts, so no record is created, until the topics have been accepted.
+  claim before run(_, chosen) { last chosen_topics returned picked and picked == chosen }
+
   options = cli.read<Options>("whoholds") catch e { return cli.report(e) }
   chosen = chosen_topics(options) catch e {
     return io.report(2, "whoholds: --topics: {system.unquoted_line("{e}")}")
@@ -60,6 +63,9 @@ fn main() -> u8 {
 }
 
 fn chosen_topics(options: Options) -> Choice {
+  claim if options.topics is none { succeeds and result == Belief.all }
+  claim if succeeds and options.topics is some(given) { result == choice.parse(given.text()) }
+
   list = options.topics else return Belief.all
   choice.parse(list.text())
 }
@@ -69,6 +75,8 @@ fn run(options: Options, chosen: Choice) -> u8 {
   claim before Stage.perform(_) {
     every Stage.perform(_) returned ending { ending is :performed(_) }
   }
+
+  claim before game.play(_, _, _, among) { among == chosen }
 
   seed = options.seed else Random.below(1_000_000)
   match options.command {
