@@ -82,3 +82,24 @@ assert "You got 0 of 20 right" in play(4, 20, is_honest=False)
 reports = [play(seed, 14, is_honest=True, options=["--record", "mia"]) for seed in [5, 6, 7]]
 assert " unseen " not in reports[0] and reports[0].endswith("\n0 of 14 learned\n"), reports[0]
 assert reports[2].endswith("\n14 of 14 learned\n"), reports[2]
+
+
+def lines_of(record):
+    with open(record) as file:
+        return [line.split() for line in file]
+
+
+# A long game keeps to its topics, whether the student is always right or always wrong.
+for record, topics, is_honest in [("raj", "exit", True), ("ana", "first-close,unlink", False)]:
+    score = 200 if is_honest else 0
+    assert f"You got {score} of 200" in play(8, 200, is_honest, ["--topics", topics, "--record", record])
+    assert len(lines_of(record)) == 200
+    assert all(set(topics.split(",")) & set(line[3:]) for line in lines_of(record))
+
+# Two short games are enough to learn two topics, though another is still suspected.
+with open("bo", "w") as file:
+    file.write("1 wrong n nesting\n")
+for seed in [9, 10]:
+    report = play(seed, 2, is_honest=True, options=["--topics", "unlink,exit", "--record", "bo"])
+for row in ["unlink           learned ", "exit             learned ", "nesting          suspected "]:
+    assert f"\n{row}" in report, report
