@@ -15,6 +15,11 @@ test "the last newline may be missing" {
   expect parse("r", "3 wrong n first-close any-close{each("", "\n")}") == [example]
 }
 
+test "a game's number may have leading zeros" {
+  zeros = "0".repeat(each(1, 30))
+  expect parse("r", "{zeros}3 wrong n first-close any-close") == [example]
+}
+
 test "the topics have the ticket's names, in its order" {
   expect Belief.all.map(belief => belief.topic).join(" ")
     == "stray-close forgotten-child unlink first-close any-close inheritance child-unlock "

@@ -89,6 +89,13 @@ test "nothing is saved over someone else's change" {
   expect io.read("mia") == changed
 }
 
+test "a record that's moved or removed isn't brought back" {
+  var file = open_record()
+  if each(true, false) { io.rename("mia", "old") } else { io.remove("mia") }
+  expect file.add(exit_mark(1)) fails Trouble { .. }
+  expect not io.exists("mia")
+}
+
 test "a power cut at any point leaves whole lines, and every one that was saved" {
   io.save("mia", "{earlier}\n")
   var saved = 0
