@@ -43,6 +43,7 @@ the program.
     out/whoholds                       # play ten puzzles
     out/whoholds --puzzles 3 --seed 5  # the same seed and answers give the same puzzles
     out/whoholds --record mia.txt      # go on from Mia's earlier games, and remember this one
+    out/whoholds --topics unlink,exit  # practise just these topics
     out/whoholds report mia.txt        # what has Mia learned?
     out/whoholds report class/*.txt    # where does a class need help?
     out/whoholds check --scenes 100    # does this machine agree with the model?
@@ -70,6 +71,13 @@ order breaks ties.
 | shared | A shared lock keeps out other shared locks. |
 | nesting | A lock that's taken twice has to be unlocked twice. |
 | upgrade | A process that's refused an exclusive lock always keeps its shared one. |
+
+`--topics unlink,exit` plays a game on those topics, with or without a record. The names are
+separated by commas, with no spaces, in any order. Every puzzle tests at least one of them, and may
+test others too. The tutor picks among them as it otherwise picks among all fourteen, and a
+suspected topic that wasn't chosen waits for another game. The suggestions, the record's lines, the
+summary and the report still cover every topic. An unknown or empty name is refused with exit code
+2.
 
 ## Records and reports
 `--record FILE` creates the record if it's missing, and adds a line for each graded puzzle:
@@ -99,7 +107,8 @@ leave a hidden draft there, which the next save removes. A record may be a symbo
 that leads out of /tmp or `$TMPDIR`.
 
 ## What's proved
-In this list, what a belief predicts is what the tutor's model works out for it.
+In this list, what a belief predicts is what the tutor's model works out for it. Without
+`--topics`, all fourteen topics count as chosen.
 
 - **Grading.** A puzzle is graded if, and only if, what was reported of the real processes equals
   the model's prediction at every step. The report is of the scene that was printed before the
@@ -110,19 +119,21 @@ In this list, what a belief predicts is what the tutor's model works out for it.
   others. The rule under "In fact:" corrects the belief that's named above it. A right answer gets
   no belief, only the true rule for one that would have got the puzzle wrong.
 - **The next puzzle.** After a wrong answer, the game's next puzzle is one that's got wrong by a
-  belief that predicts that answer. Every lesson is chosen from all of the grades so far, and there's
-  no new topic while a belief is suspected.
+  belief that predicts that answer. Every lesson is picked from all of the grades so far, and there's
+  no new topic while a chosen one is suspected.
+- **Chosen topics.** Every puzzle tests a chosen topic. A list of names is accepted if, and only if,
+  each is a topic's, and the game then gets just those topics. No command starts if it's refused.
 - **The summary.** A belief is suspected from a wrong answer that it predicts until a right answer
   to a puzzle that it gets wrong. The summary prints the true rule for just those beliefs.
 - **Standing.** Given a record's lines, each topic's standing is as defined above. So none is
   learned without both answers right, in different games, after the last game that missed it.
-- **New topics.** When nothing is suspected, the lesson is on a topic that this game hasn't tested,
-  while there is one, and none of those is ahead of it in the order shaky, unseen, passed, learned.
-  If just one true answer could make that topic learned, the puzzle has that answer.
+- **New topics.** When no chosen topic is suspected, the lesson is on one that this game hasn't
+  tested, while there is one, and none of those is ahead of it in the order shaky, unseen, passed,
+  learned. If just one true answer could make that topic learned, the puzzle has that answer.
 - **Saving.** With a record, each grade is saved once before it's shown, with the right verdict,
-  true answer and topics. A save keeps the bytes that the game had read or saved before, and only
-  replaces the record with a draft that has been written, synced and locked. Without a record, the
-  game opens and saves none. A report only reads files.
+  the true answer and every topic that it tested, chosen or not. A save keeps the bytes that the
+  game had read or saved before, and only replaces the record with a draft that has been written,
+  synced and locked. Without a record, the game opens and saves none. A report only reads files.
 - **`check`.** It acts out as many scenes as it was asked to, and finds agreement only if each report
   equals the model's prediction at every step. The count that it prints and its exit code are only
   tested.
@@ -154,10 +165,13 @@ most eight steps.
   say. A separate player makes the printed calls itself, and has to get every answer right
   (test/play.py).
 - That a playable puzzle is found for each belief with either true answer, which of several beliefs
-  comes first, and which of several equal new topics is chosen.
+  comes first, and which of several equal new topics is picked.
 - The text of a record, as it's written and read, a game's number, and that a game starts from the
   lines that were read. The reports' counts, order and layout.
 - That a record stays whole through a power cut or a full disk (src/record_file.tests), or a kill,
   and that it's kept from a second game, but not by a killed one (test/records.py).
-- That a game without a record is as it was before there were records, on three long games.
+- That a game without a record is as it was before there were records, on three long games, and
+  that one with a record and no `--topics` is as it was before that option, on two more.
+- That the order of the chosen topics makes no difference, that naming all fourteen is the same as
+  leaving the option out, and the error and exit code for an unknown name.
 - The wording of steps, replays and beliefs, and that wrapping a paragraph keeps its words.
