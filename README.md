@@ -119,8 +119,8 @@ In this list, what a belief predicts is what the tutor's model works out for it.
   others. The rule under "In fact:" corrects the belief that's named above it. A right answer gets
   no belief, only the true rule for one that would have got the puzzle wrong.
 - **The next puzzle.** After a wrong answer, the game's next puzzle is one that's got wrong by a
-  belief that predicts that answer. Every lesson is picked from all of the grades so far, and there's
-  no new topic while a chosen one is suspected.
+  belief that predicts that answer. Every lesson is picked from all of the grades so far, and
+  there's no new topic while a chosen one is suspected.
 - **Chosen topics.** Every puzzle tests a chosen topic. A list of names is accepted if, and only if,
   each is a topic's, and the game then gets just those topics. No command starts if it's refused.
 - **The summary.** A belief is suspected from a wrong answer that it predicts until a right answer

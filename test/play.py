@@ -91,8 +91,8 @@ def lines_of(record):
 
 # A long game keeps to its topics, whether the student is always right or always wrong.
 for record, topics, is_honest in [("raj", "exit", True), ("ana", "first-close,unlink", False)]:
-    score = 200 if is_honest else 0
-    assert f"You got {score} of 200" in play(8, 200, is_honest, ["--topics", topics, "--record", record])
+    screen = play(8, 200, is_honest, options=["--topics", topics, "--record", record])
+    assert f"You got {200 if is_honest else 0} of 200" in screen, screen
     assert len(lines_of(record)) == 200
     assert all(set(topics.split(",")) & set(line[3:]) for line in lines_of(record))
 
@@ -101,5 +101,5 @@ with open("bo", "w") as file:
     file.write("1 wrong n nesting\n")
 for seed in [9, 10]:
     report = play(seed, 2, is_honest=True, options=["--topics", "unlink,exit", "--record", "bo"])
-for row in ["unlink           learned ", "exit             learned ", "nesting          suspected "]:
-    assert f"\n{row}" in report, report
+for topic, standing in [("unlink", "learned"), ("exit", "learned"), ("nesting", "suspected")]:
+    assert f"\n{topic:17}{standing} " in report, report
