@@ -107,48 +107,52 @@ leave a hidden draft there, which the next save removes. A record may be a symbo
 that leads out of /tmp or `$TMPDIR`.
 
 ## What's proved
-In this list, what a belief predicts is what the tutor's model works out for it. Without
-`--topics`, all fourteen topics count as chosen.
+Here, what a belief predicts is what the tutor's model works out for it. That this matches the
+belief's words is only tested. Without `--topics`, all fourteen topics count as chosen.
 
-- **Grading.** A puzzle is graded if, and only if, what was reported of the real processes equals
-  the model's prediction at every step. The report is of the scene that was printed before the
-  answer was read. The closing score counts the right answers among all of the grades.
+- **Grading.** A puzzle is graded if, and only if, what the tutor saw the real processes do matches
+  its model at every step. They're given the scene that was printed before the answer was read. The
+  closing score counts this game's right answers.
 - **The replay.** Before a puzzle is graded, or found not to be gradable, the tutor prints a replay
-  that's made from that same report.
+  of what it saw.
 - **Suggestions.** After a wrong answer, the tutor prints all of the beliefs that predict it, and no
-  others. The rule under "In fact:" corrects the belief that's named above it. A right answer gets
-  no belief, only the true rule for one that would have got the puzzle wrong.
-- **The next puzzle.** After a wrong answer, the game's next puzzle is one that's got wrong by a
-  belief that predicts that answer. Every lesson is picked from all of the grades so far, and
-  there's no new topic while a chosen one is suspected.
+  others. The rule under "In fact:" is the one for the belief that's named above it. A right answer
+  gets no belief, only the true rule for one that would have got the puzzle wrong.
+- **The next puzzle.** After a wrong answer, the game's next puzzle tests a belief that predicts
+  that answer. There's no new topic while a chosen one is suspected, going by all of the grades so
+  far.
 - **Chosen topics.** Every puzzle tests a chosen topic. A list of names is accepted if, and only if,
   each is a topic's, and the game then gets just those topics. No command starts if it's refused.
 - **The summary.** A belief is suspected from a wrong answer that it predicts until a right answer
-  to a puzzle that it gets wrong. The summary prints the true rule for just those beliefs.
-- **Standing.** Given a record's lines, each topic's standing is as defined above. So none is
-  learned without both answers right, in different games, after the last game that missed it.
-- **New topics.** When no chosen topic is suspected, the lesson is on one that this game hasn't
-  tested, while there is one, and none of those is ahead of it in the order shaky, unseen, passed,
-  learned. If just one true answer could make that topic learned, the puzzle has that answer.
+  to a puzzle that tests it. The summary prints the true rule for just those beliefs.
+- **Standing.** From a record's lines, each topic's standing is worked out as defined above. So none
+  is learned without both answers right, in different games, after the last game that missed it.
+  That a report prints this standing is only tested.
+- **New topics.** When no chosen topic is suspected, the puzzle is on one that this game hasn't
+  tested, while there is one, with the lowest standing first. If just one true answer could make
+  that topic learned, the puzzle has that answer. The proof relies on the tutor's own code for three
+  things, which are only tested: which topics this game has tested, the order of the standings
+  (shaky, unseen, passed, learned), and whether an answer would make a topic learned.
 - **Saving.** With a record, each grade is saved once before it's shown, with the right verdict,
-  the true answer and every topic that it tested, chosen or not. A save keeps the bytes that the
-  game had read or saved before, and only replaces the record with a draft that has been written,
-  synced and locked. Without a record, the game opens and saves none. A report only reads files.
-- **`check`.** It acts out as many scenes as it was asked to, and finds agreement only if each report
-  equals the model's prediction at every step. The count that it prints and its exit code are only
-  tested.
-- **Helpers.** The tutor starts each scene's helpers as one process tree, and starts nothing else.
-  Whether the scene's work succeeds or fails, it then asks the system to kill that tree. The scene
-  only counts as performed if the wait for its end didn't time out, and the pipe that the helpers
-  reply on has closed. Neither the game nor `check` starts a scene after one that failed.
+  the true answer and every topic that it tested, chosen or not. A save adds one line to the game's
+  copy of the record, and only succeeds once the new file has been written, synced, locked and put
+  in place. That the copy starts as the whole record, and that a save survives a crash, are only
+  tested. Without a record, the game opens and saves none. A report only reads files.
+- **`check`.** It acts out as many scenes as it was asked to, and finds agreement only if each
+  matches the model at every step. The count that it prints and its exit code are only tested.
+- **Helpers.** The tutor starts a scene's helpers as one process tree, and starts nothing else.
+  Whether the scene succeeds or fails, it then asks the system to kill that tree. The scene only
+  counts once the wait for that is over, without timing out, and the pipe that the helpers reply on
+  has closed. Neither the game nor `check` starts a scene after one that failed.
 
 The proofs are about runs that don't panic, and the parts about printing assume that output can be
-written.
+written. They don't cover reading the command line, apart from the names in `--topics`, or the text
+of a record's lines.
 
 ## What's checked on every call
-The search for a puzzle isn't proved to end. A scene is only asked once it's been checked that the
-lesson's belief gets it wrong, that it has any true answer that the lesson needs, and that it has at
-most eight steps.
+The tutor finds a puzzle by trying random scenes, and that search isn't proved to end. A scene is
+only used after a check that it tests the topic that was picked, has any true answer that's needed,
+and has at most eight steps. The rules above for choosing puzzles rest on that check.
 
 ## What's only tested
 - That the model matches Linux, on 900 random scenes (test/agreement.sh), and that a helper takes
@@ -157,7 +161,7 @@ most eight steps.
 - That each belief predicts what its words say. The model is compared with a plain student who's
   written from those words (src/believer.tests), after every step of 1,000 random scenes, and of
   every scene of up to five steps by Ann and a child, with two descriptors and one kind of lock.
-  Both are our own reading of the English.
+  Both are our own reading of the English, and REVIEWS.md disputes it for flock-apart.
 - That a closed reply pipe really means that no helper is left, and so no lock, and that the folder
   is removed. That's tried between scenes, and after a failed call, a stuck helper and a signal
   (test/mishaps.py), and with a helper that outlives the kill (test/survivors.py).
@@ -170,6 +174,7 @@ most eight steps.
   lines that were read. The reports' counts, order and layout.
 - That a record stays whole through a power cut or a full disk (src/record_file.tests), or a kill,
   and that it's kept from a second game, but not by a killed one (test/records.py).
+- That a game saves nothing over a record that someone has edited, moved or removed.
 - That a game without a record is as it was before there were records, on three long games, and
   that one with a record and no `--topics` is as it was before that option, on two more.
 - That the order of the chosen topics makes no difference, that naming all fourteen is the same as
