@@ -111,6 +111,23 @@ test "with no choice of topics, a seed, record and answers give the game that th
   expect codec.hex(sha256.sha256(Stdout.out + io.read("mia"))).first_bytes(16) == digest
 }
 
+// The digests are of the puzzles and the record, from before flock-apart left any scene unanswered.
+// Each game has a puzzle on that topic, and in none does a holder block itself.
+test "a seed keeps its puzzles, if they're sound" {
+  (old_seed, answers, digest) = each(
+    (1, "nyyyyyynnynnyy", "2fb79c8e661c1d03"),
+    (4, "ynyyyynyyynyyn", "f31c73f3a142adf4"),
+    (10, "nyynnnyyyyynny", "b689a329c21b4958"),
+  )
+
+  with Stage = FakeStage {}, Stdin = typed(answers) {
+    play(answers.size, old_seed, "mia")
+    game = Stage.scenes.map(scene => wording.puzzle(scene)).join("") + io.read_text("mia")
+    expect game.contains("flock-apart")
+    expect codec.hex(sha256.sha256(game)).first_bytes(16) == digest
+  }
+}
+
 fn on_one_line(text: Str) -> Text { text.words().list().join(" ") }
 
 // The beliefs whose words are on the screen, after `lead`.

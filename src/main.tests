@@ -332,3 +332,43 @@ test "an unknown or empty topic is named, with all the real ones, and no record 
     expect_refusal("report new.txt", "new.txt")
   })
 }
+
+// Every topic but those in `rows` is unseen.
+fn report_with(rows: [Str], learned: Int = 0) -> Text {
+  lines = all_topics.split(',').map(topic => {
+    row = rows.first_where(each => each.starts_with("{topic} "))
+    "{row else "{topic.pad_end(17)}unseen     0 of 0"}\n"
+  })
+
+  "Topic            Standing   Missed\n{lines.join("")}\n{learned} of 14 learned\n"
+}
+
+test "old lines on flock-apart and upgrade count as they're written" with scenarios {
+  lines = "1 right y flock-apart\n1 right y upgrade\n2 right n flock-apart\n2 wrong n upgrade\n"
+  rows = ["flock-apart      learned    0 of 2", "upgrade          suspected  1 of 2"]
+  with_records([("mia.txt", lines)], () => {
+    expect run_command("report mia.txt") == CommandResult { stdout: report_with(rows, learned: 1) }
+  })
+}
+
+test "a seed keeps its first puzzle" with scenarios {
+  puzzle = """
+    === Puzzle 1 of 3 ===
+
+      1. Ann opens app.lock                         fd1 = open("app.lock")
+      2. Ann opens app.lock                         fd2 = open("app.lock")
+      3. Ann tries an exclusive process-owned lock  fcntl(fd1, F_SETLK, F_WRLCK)
+      4. Ann closes fd2                             close(fd2)
+      Then a newcomer opens app.lock                fd = open("app.lock")
+      and tries a shared process-owned lock         fcntl(fd, F_SETLK, F_RDLCK)
+
+    Does the newcomer get in? [y/n/?/q] 
+    === You got 0 of 0 right ===
+
+    """
+
+  with_records([], () => {
+    expect run_command("--seed 5 --puzzles 3", input: "q\n")
+      == CommandResult { stdout: "Who Holds the Lock Now (seed 5)\n\n{introduction}{puzzle}" }
+  })
+}
