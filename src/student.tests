@@ -1,4 +1,4 @@
-import ./examples { ann, forgotten_child, locked_then, stray_close }
+import ./examples { ann, exclusive_lock, forgotten_child, locked_then, shared_lock, stray_close }
 import ./grading
 import ./record
 import ./scene { Scene }
@@ -80,6 +80,18 @@ test "a run of right answers brings distractions, and a wrong one ends them" {
 fn returning(lines: Str) -> Student {
   marks = record.parse("r", lines)
   Student.new((marks.last()?.game else 0) + 1, marks)
+}
+
+test "two kinds of lock on one descriptor neither suggest flock-apart nor clear it" {
+  steps = [
+    ann(:open(:a)),
+    ann(:lock(:a, shared_lock(:open_file))),
+    ann(:lock(:a, exclusive_lock(:whole_file))),
+  ]
+
+  var student = returning("1 wrong y flock-apart")
+  expect student.answer(Scene { steps, attempt: shared_lock(:whole_file) }, each(Outcome.all)) == []
+  expect student.suspects() == [:all_kinds_conflict]
 }
 
 test "the wrong answer that ended the last game is followed up, before an older suspicion" {
