@@ -12,7 +12,7 @@ type Owner = process(Role) | open(Int)
 data Slot { owner: Owner, kind: Kind, file: Int }
 
 // A locking call that was granted.
-data Call { role: Role, descriptor: Descriptor, mode: Mode }
+data Call { role: Role, descriptor: Descriptor, open: Int, mode: Mode }
 
 pub type Believer {
   belief: Belief?,
@@ -23,13 +23,14 @@ pub type Believer {
   opens: Int = 0,
   file: Int = 0,
   pub readonly has_seen_two_takings: Bool = false,  // Of one lock, by calls that differ.
+  pub readonly has_seen_self_block: Bool = false,   // A refusal because of the caller's own lock.
 }
 
 pub fn Believer.new(belief: Belief?, reading: Reading) -> Believer { Believer { belief, reading } }
 
 pub fn Believer.answer(self, attempt: Lock) -> Outcome {
   newcomer = Slot { owner: :open(-1), kind: attempt.kind, file: @file }
-  if @is_in_the_way(newcomer, attempt.mode) { :kept_out } else { :gets_in }
+  if @in_the_way(newcomer, attempt.mode).is_empty() { :gets_in } else { :kept_out }
 }
 
 // Returns false if the step is thought to be refused.
@@ -42,7 +43,10 @@ pub fn Believer.follow(edit self, step: Step) -> Bool {
     }
     :duplicate(from, to) => @fds[(role, to)] = @fd(role, from)
     :fork(child) => @fork(role, child)
-    :lock(descriptor, lock) => return @lock(Call { role, descriptor, mode: lock.mode }, lock.kind)
+    :lock(descriptor, lock) => {
+      call = Call { role, descriptor, open: @fd(role, descriptor).open, mode: lock.mode }
+      return @lock(call, lock.kind)
+    }
     :unlock(descriptor, kind) => @unlock(role, descriptor, kind)
     :close(descriptor) => @close(role, descriptor)
     :unlink => if @belief != :guards_the_name { @file += 1 }
@@ -79,8 +83,8 @@ fn Believer.release(edit self, slot: Slot) {
   _ = @left_behind.swap_remove(slot)
 }
 
-fn Believer.is_in_the_way(self, wanted: Slot, mode: Mode) -> Bool {
-  @locks.any((slot, calls) => {
+fn Believer.in_the_way(self, wanted: Slot, mode: Mode) -> Map<Slot, List<Call>> {
+  @locks.filter((slot, calls) => {
     kinds_meet = slot.kind == wanted.kind or match @belief {
       some(:all_kinds_conflict) => true
       some(:kinds_never_conflict) => false
@@ -104,7 +108,16 @@ fn Believer.fork(edit self, parent: Role, child: Role) {
 
 fn Believer.lock(edit self, call: Call, kind: Kind) -> Bool {
   slot = @slot(call.role, call.descriptor, kind)
-  if @is_in_the_way(slot, call.mode) {
+  obstacles = @in_the_way(slot, call.mode)
+  for other, takings in obstacles {
+    is_same_open = takings.any(taking => taking.open == call.open)
+    is_same_process = takings.any(taking => taking.role == call.role)
+    if is_same_open or (is_same_process and [kind, other.kind].has(:process_owned)) {
+      @has_seen_self_block = true
+    }
+  }
+
+  if not obstacles.is_empty() {
     if kind is :whole_file and @belief != :refused_upgrade_keeps_lock { @release(slot) }
     return false
   }

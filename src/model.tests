@@ -78,13 +78,16 @@ fn Comparison.new(belief: Belief?) -> Comparison {
 }
 
 // The world has to answer as all of the believers do, unless a lock that was taken twice has left
-// it unsettled.
+// it unsettled. For flock-apart, it's unsettled exactly if a holder would have blocked itself.
 fn Comparison.follow(edit self, step: Step) {
   @steps.push(step)
   is_granted = @world.apply(step)
   for edit believer in @believers {
     is_thought_granted = believer.follow(step)
-    agrees = if @world.is_unsettled {
+    is_flock_apart = @world.belief == :all_kinds_conflict
+    agrees = if is_flock_apart and (@world.is_unsettled or believer.has_seen_self_block) {
+      @world.is_unsettled == believer.has_seen_self_block
+    } else if @world.is_unsettled {
       @world.belief is not none and believer.has_seen_two_takings
     } else {
       is_thought_granted == is_granted
@@ -145,4 +148,14 @@ test "on every small scene, the model answers as a student who goes by a belief'
 
   comparison.follow(ann(:lock(:a, shared_lock(kind))))
   expect comparison.follow_every(small_steps(kind), 4) > 5000
+}
+
+test "on every small scene that mixes kinds, flock-apart answers as its words do, or not at all" {
+  var comparison = Comparison.new(:all_kinds_conflict)
+  second = each(Action.open(:b), :duplicate(:a, :b))
+  for action in [Action.open(:a), second, :fork(:cal)] { comparison.follow(ann(action)) }
+
+  var actions: List<Action> = [:close(:a), :close(:b)]
+  for lock in attempts { actions.extend([:lock(:a, lock), :lock(:b, lock)]) }
+  expect comparison.follow_every(actions.flat_map(action => [ann(action), cal(action)]), 3) > 10_000
 }
