@@ -7,7 +7,7 @@
 
 ## Rules that must always hold
 1. I'm only graded on a puzzle if the tutor's model and the real processes agree about it.
-2. The tutor only suggests a mistaken belief if it predicts the answer that I gave.
+2. The tutor only suggests a mistaken belief if its words predict the answer that I gave.
 3. No lock or helper from one scene survives into the next.
 4. The puzzle that's acted out and graded is the one that I was shown.
 5. After a wrong answer, my next puzzle tests a belief that would explain it, unless I start a new
@@ -16,10 +16,10 @@
    lines, and has every grade that I was shown, once.
 7. I'm never said to have learned a topic without getting both answers right, in different games,
    after the last game in which I missed it.
-8. Without a record, the same seed and answers give the same game as before there were records.
-9. My record's line for a puzzle names every topic that it tested, chosen or not.
-10. Without `--topics`, the same seed, record and answers give the same game as before there was
-    that option.
+8. The same seed, record, topics and answers give the same game as in earlier versions, except
+   where a fix calls for another.
+9. My record's line for a puzzle names every topic that it tested, chosen or not. An old line counts
+   as it's written.
 
 ## Other rules
 - Every lock covers the whole file. There are no byte ranges.
@@ -56,6 +56,9 @@
 - A belief about the process or the descriptor that took a lock predicts nothing about a scene in
   which a second one takes that lock too. Nor does the belief that locks nest, if a lock changes its
   mode. Such a scene neither suggests the belief nor clears it.
+- Nor does flock-apart, if it would have a lock refused because of one that was taken through the
+  same open file or, if either is process-owned, by the same process. That holds even if the refusal
+  is real, or another's lock is in the way too. Each call that took the lock counts.
 - For a belief, a child's inherited descriptor is a copy, and not the one that took its parent's
   lock. An exit is believed to leave behind any lock that the process holds, even an inherited one.
 - A belief is suspected until the student is right about a puzzle that it gets wrong. There's no new

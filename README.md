@@ -161,7 +161,8 @@ and has at most eight steps. The rules above for choosing puzzles rest on that c
 - That each belief predicts what its words say. The model is compared with a plain student who's
   written from those words (src/believer.tests), after every step of 1,000 random scenes, and of
   every scene of up to five steps by Ann and a child, with two descriptors and one kind of lock.
-  Both are our own reading of the English, and REVIEWS.md disputes it for flock-apart.
+  For flock-apart, small scenes that mix kinds also show that it gives no answer just where a holder
+  would block itself. The model and that student are both our own reading of the English.
 - That a closed reply pipe really means that no helper is left, and so no lock, and that the folder
   is removed. That's tried between scenes, and after a failed call, a stuck helper and a signal
   (test/mishaps.py), and with a helper that outlives the kill (test/survivors.py).

@@ -4,7 +4,7 @@ import ./examples {
   stray_close,
 }
 import ./model
-import ./scene { Kind, Scene, Step }
+import ./scene { Action, Kind, Scene, Step }
 
 // The kinds of lock for which the belief gives the wrong answer. It has to give one for each.
 fn errs(belief: Belief, scene_for: fn(Kind) -> Scene) -> List<Kind> {
@@ -155,6 +155,42 @@ test "a belief in nesting gives no answer once a lock has changed its mode" {
   kind = each(Kind.all)
   expect without_an_answer(locked_then(kind, [ann(:lock(:a, exclusive_lock(kind)))])) == []
   expect without_an_answer(locked_then(kind, [ann(:lock(:a, shared_lock(kind)))])) == [:locks_nest]
+}
+
+fn leaves_flock_apart_open(scene: Scene) -> Bool {
+  without_an_answer(scene).has(:all_kinds_conflict)
+}
+
+test "flock-apart gives no answer if it has a lock refused because of its holder's own" {
+  kind = each(Kind.process_owned, :open_file)
+  (held, tried) = each((kind, Kind.whole_file), (Kind.whole_file, kind))
+  (on_a, on_b) = (Action.lock(:a, shared_lock(tried)), Action.lock(:b, shared_lock(tried)))
+  (rest, is_own) = each<(List<Step>, Bool)>(
+    ([ann(on_a)], true),
+    ([ann(:duplicate(:a, :b)), ann(on_b)], true),
+    ([ann(:fork(:cal)), cal(on_a)], true),
+    ([ann(:open(:b)), ann(on_b)], kind is :process_owned),
+    ([ann(:fork(:cal)), cal(:open(:b)), cal(on_b)], false),
+    ([ben(:open(:b)), ben(on_b)], false),
+  )
+
+  expect leaves_flock_apart_open(locked_then(held, rest)) == is_own
+}
+
+test "to flock-apart, a lock is also the own lock of a holder that took it again" {
+  expect leaves_flock_apart_open(locked_then(:whole_file, [
+    ann(:fork(:cal)),
+    cal(:lock(:a, exclusive_lock(:whole_file))),
+    cal(:open(:b)),
+    cal(:lock(:b, shared_lock(:process_owned))),
+  ]))
+
+  expect leaves_flock_apart_open(locked_then(:process_owned, [
+    ann(:open(:b)),
+    ann(:lock(:b, exclusive_lock(:process_owned))),
+    ann(:fork(:cal)),
+    cal(:lock(:b, shared_lock(:whole_file))),
+  ]))
 }
 
 // The next three tests each hold a belief to a part of its words that the textbook scene leaves

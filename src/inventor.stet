@@ -10,31 +10,41 @@ import ./student { Lesson }
 // Someone who holds `target` would answer wrongly.
 pub data Puzzle { scene: Scene, target: Belief }
 
-// What a scene is searched for: it has to catch `target`, and have `outcome` if there is one.
-data Goal { target: Belief, outcome: Outcome? = none }
+// What a scene is searched for: it has to catch `target`, and have `outcome` if there is one. A
+// rough search goes by `model.rough_outcome`.
+data Goal { target: Belief, outcome: Outcome? = none, is_rough: Bool = false }
 
 const draft_length = 12
 const max_length = 8
 const candidate_count = 12
 
-// Makes a few candidates, and returns the best. `seen` has the scenes that it would rather not
-// repeat.
+// `seen` has the scenes that it would rather not repeat.
 pub fn invent(edit rng: Rng, lesson: Lesson, seen: [Scene]) -> Puzzle {
   claim lesson.targets.has(result.target) and catches(result.scene, result.target)
   claim result.scene.steps.size <= 8
   claim if lesson.outcome is some(wanted) { model.predict(result.scene).outcome == wanted }
 
+  // Each seed has to keep its game, and an exact search would draw other numbers even on the way to
+  // a puzzle that's sound. So it's only made if the rough one finds a puzzle that isn't.
+  found = search(edit rng, lesson, seen, is_rough: true)
+  if catches(found.scene, found.target) { return found }
+  search(edit rng, lesson, seen, is_rough: false)
+}
+
+// Makes a few candidates, and returns the best.
+fn search(edit rng: Rng, lesson: Lesson, seen: [Scene], is_rough: Bool) -> Puzzle {
   var candidates = List<Puzzle>()
   while candidates.size < candidate_count {
     target = rng.choice(lesson.targets) else panic("a lesson has a target")
-    goal = Goal { target, outcome: lesson.outcome }
+    goal = Goal { target, outcome: lesson.outcome, is_rough }
     scene = tidied(cut_down(edit rng, draft(edit rng, goal), goal, lesson.distractions))
     if scene.steps.size <= max_length and meets(scene, goal) {
       candidates.push(Puzzle { scene, target })
     }
   }
 
-  candidates.min_by(puzzle => flaws(puzzle.scene, lesson, seen)) else panic("there are candidates")
+  candidates.min_by(puzzle => flaws(puzzle.scene, lesson, seen, is_rough))
+    else panic("there are candidates")
 }
 
 // Whether someone who held the belief would get the scene wrong.
@@ -44,15 +54,26 @@ pub fn catches(scene: Scene, belief: Belief) -> Bool {
 }
 
 fn meets(scene: Scene, goal: Goal) -> Bool {
-  catches(scene, goal.target)
-    and (goal.outcome is none or goal.outcome == model.predict(scene).outcome)
+  believed = if goal.is_rough {
+    model.rough_outcome(scene, goal.target)
+  } else {
+    model.believed_outcome(scene, goal.target)
+  }
+
+  truth = model.predict(scene).outcome
+  believed is not none and believed != truth and (goal.outcome is none or goal.outcome == truth)
 }
 
 // What counts against a candidate, worst first. A scene that catches all of several suspected
 // beliefs can't tell the tutor which of them the student holds. And one that retells an earlier
 // story with other locks can be answered from memory.
-fn flaws(scene: Scene, lesson: Lesson, seen: [Scene]) -> (Bool, Bool, Int, Bool, Int) {
-  catches_all = lesson.targets.all(belief => catches(scene, belief))
+fn flaws(
+  scene: Scene,
+  lesson: Lesson,
+  seen: [Scene],
+  is_rough: Bool,
+) -> (Bool, Bool, Int, Bool, Int) {
+  catches_all = lesson.targets.all(target => meets(scene, Goal { target, is_rough }))
   is_retold = seen.any(earlier => story(earlier) == story(scene))
   unwanted_length = if lesson.distractions == 0 { scene.steps.size } else { 0 }
   (seen.has(scene), catches_all, idle_steps(scene.steps), is_retold, unwanted_length)

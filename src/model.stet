@@ -10,8 +10,9 @@ data Handle { role: Role, descriptor: Descriptor, opening: Descriptor, file: Int
 data HeldLock {
   lock: Lock,
   taker: Handle,
-  depth: Int = 1,          // Only above 1 for someone who believes that locks nest.
-  is_stale: Bool = false,  // Whether it's believed that an exit left it behind.
+  retakers: List<Handle> = [],  // Those through which it was taken again.
+  depth: Int = 1,               // Only above 1 for someone who believes that locks nest.
+  is_stale: Bool = false,       // Whether it's believed that an exit left it behind.
 }
 
 pub type World {
@@ -46,6 +47,15 @@ pub fn believed_outcome(scene: Scene, belief: Belief) -> Outcome? {
   var world = World.new(belief)
   for step in scene.steps { _ = world.apply(step) }
   if world.is_unsettled { return none }
+  world.outcome(scene.attempt)
+}
+
+// Like `believed_outcome`, except that flock-apart always answers, even if it has a holder block
+// itself. That's good enough to steer a search, but not to judge a student by.
+pub fn rough_outcome(scene: Scene, belief: Belief) -> Outcome? {
+  if belief is not :all_kinds_conflict { return believed_outcome(scene, belief) }
+  var world = World.new(belief)
+  for step in scene.steps { _ = world.apply(step) }
   world.outcome(scene.attempt)
 }
 
@@ -145,13 +155,9 @@ fn World.fork(edit self, parent: Role, child: Role) {
 }
 
 fn World.lock(edit self, handle: Handle, lock: Lock) -> Bool {
-  is_refused = @locks.any(held => {
-    held.taker.file == handle.file
-      and not handle.controls(held, lock.kind)
-      and @conflict(held.lock, lock)
-  })
+  if @locks.any(held => @is_in_the_way(held, handle, lock)) {
+    if @is_unsettled_by_refusing(handle, lock) { @is_unsettled = true }
 
-  if is_refused {
     // To change a lock's mode, flock gives up the old lock before it tries for the new one.
     if lock.kind is :whole_file and not @believes(:refused_upgrade_keeps_lock) {
       @locks.retain(held => not handle.controls(held, lock.kind))
@@ -164,12 +170,30 @@ fn World.lock(edit self, handle: Handle, lock: Lock) -> Bool {
     some(at) => {
       if @is_unsettled_by_retaking(@locks[at], handle, lock) { @is_unsettled = true }
       @locks[at].lock = lock
+      @locks[at].retakers.push(handle)
       if @believes(:locks_nest) { @locks[at].depth += 1 }
     }
     none => @locks.push(HeldLock { lock, taker: handle })
   }
 
   true
+}
+
+fn World.is_in_the_way(self, held: HeldLock, handle: Handle, lock: Lock) -> Bool {
+  held.taker.file == handle.file
+    and not handle.controls(held, lock.kind)
+    and @conflict(held.lock, lock)
+}
+
+// Locks of one kind never block their own holder. So a belief that all kinds are as one doesn't say
+// whether a lock is refused because of one that the same holder took.
+fn World.is_unsettled_by_refusing(self, handle: Handle, lock: Lock) -> Bool {
+  @believes(:all_kinds_conflict) and @locks.any(held => {
+    goes_by_process = lock.kind is :process_owned or held.lock.kind is :process_owned
+    @is_in_the_way(held, handle, lock) and ([held.taker] + held.retakers).any(taker => {
+      taker.opening == handle.opening or (goes_by_process and taker.role == handle.role)
+    })
+  })
 }
 
 // A belief about the process or the descriptor that took a lock doesn't say which counts, once a
