@@ -1,4 +1,5 @@
 import server/scenarios { CommandResult, becomes_true, read_file, run_command, start_command }
+import ./wording
 
 test "a count below 1 is refused" with scenarios {
   scenarios.run(main, autostart: false, () => {
@@ -371,4 +372,81 @@ test "a seed keeps its first puzzle" with scenarios {
     expect run_command("--seed 5 --puzzles 3", input: "q\n")
       == CommandResult { stdout: "Who Holds the Lock Now (seed 5)\n\n{introduction}{puzzle}" }
   })
+}
+
+// Quits a game at its first puzzle. `rules` are the suspects, and `rows` are those of the report.
+fn expect_first_puzzle(
+  record: Str,
+  topics: Str,
+  seed: Int,
+  puzzle: Str,
+  rules: [Belief],
+  rows: [Str],
+) {
+  stdout = "Who Holds the Lock Now (seed {seed})\n\n{introduction}"
+    + "=== Puzzle 1 of 10 ===\n\n{puzzle}\n\nDoes the newcomer get in? [y/n/?/q] \n"
+    + "=== You got 0 of 0 right ===\n\nRules that are worth another look:\n"
+    + rules.map(belief => wording.paragraph(belief.correction(), "  - ")).join("")
+    + "\n{report_with(rows)}"
+  with_records([("mia.txt", record)], () => {
+    option = each("--topics {topics}", "")
+    expect run_command("{option} --record mia.txt --seed {seed}", input: "q\n")
+      == CommandResult { stdout }
+  })
+}
+
+test "a record's last miss is followed up, though its topic isn't chosen" with scenarios {
+  record = "1 wrong y unlink\n"
+  puzzle = """
+      1. Ann opens app.lock                     fd1 = open("app.lock")
+      2. Ann tries an exclusive open-file lock  fcntl(fd1, F_OFD_SETLK, F_WRLCK)
+      3. Ben unlinks app.lock                   unlink("app.lock")
+      Then a newcomer opens app.lock            fd = open("app.lock")
+      and tries an exclusive open-file lock     fcntl(fd, F_OFD_SETLK, F_WRLCK)
+    """
+
+  rules: List<Belief> = [:guards_the_name]
+  rows = ["unlink           suspected  1 of 1"]
+  expect_first_puzzle(record, "shared", 1, puzzle, rules, rows)
+}
+
+test "the last miss comes before a chosen suspect" with scenarios {
+  record = "1 wrong y shared\n1 right y exit\n1 wrong n first-close any-close\n"
+  puzzle = """
+      1. Ann opens app.lock                     fd1 = open("app.lock")
+      2. Ann tries an exclusive open-file lock  fcntl(fd1, F_OFD_SETLK, F_WRLCK)
+      3. Ann duplicates fd1                     fd2 = dup(fd1)
+      4. Ann closes fd2                         close(fd2)
+      Then a newcomer opens app.lock            fd = open("app.lock")
+      and tries an exclusive open-file lock     fcntl(fd, F_OFD_SETLK, F_WRLCK)
+    """
+
+  rules: List<Belief> = [:first_close_releases, :any_close_releases, :shared_keeps_all_out]
+  rows = [
+    "first-close      suspected  1 of 1",
+    "any-close        suspected  1 of 1",
+    "exit             passed     0 of 1",
+    "shared           suspected  1 of 1",
+  ]
+  expect_first_puzzle(record, "shared,exit", 4, puzzle, rules, rows)
+}
+
+test "an older suspect that isn't chosen doesn't come before the last miss" with scenarios {
+  record = "1 wrong y unlink\n1 wrong y unlink\n1 right y shared\n2 wrong y nesting"
+  puzzle = """
+      1. Ann opens app.lock                     fd1 = open("app.lock")
+      2. Ann tries an exclusive open-file lock  fcntl(fd1, F_OFD_SETLK, F_WRLCK)
+      3. Ann tries an exclusive open-file lock  fcntl(fd1, F_OFD_SETLK, F_WRLCK)
+      4. Ann calls the open-file unlock         fcntl(fd1, F_OFD_SETLK, F_UNLCK)
+      Then a newcomer opens app.lock            fd = open("app.lock")
+      and tries an exclusive open-file lock     fcntl(fd, F_OFD_SETLK, F_WRLCK)
+    """
+
+  rules: List<Belief> = [:guards_the_name, :locks_nest]
+  rows = [
+    "unlink           suspected  2 of 2",
+    "shared           passed     0 of 1",
+    "nesting          suspected  1 of 1",
+  ]
+  expect_first_puzzle(record, "stray-close", 6, puzzle, rules, rows)
 }
