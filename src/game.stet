@@ -115,6 +115,15 @@ pub fn play(puzzle_count: Int, seed: Int, record_path: Path? = none, chosen: Cho
     }
   }
 
+  // That goes for a record's last line too, whatever topics were chosen.
+  claim before ask_about(next) {
+    last Student.next_lesson(taught, _, _) returned _
+      and if taught.marks.last() is some(latest)
+          and any cause in Belief.all { latest.misses(cause) } {
+            any belief in latest.topics { inventor.catches(next, belief) }
+          }
+  }
+
   // Every puzzle tests a chosen topic.
   claim before ask_about(next) {
     any topic in chosen {
