@@ -1,17 +1,15 @@
 # Notes
 
 ## Open questions about the spec
-- If a record ends with a wrong answer, and `--topics` names none of that line's topics, should the
-  first puzzle still follow it up? It doesn't, since the owner said that a suspected topic that
-  wasn't chosen doesn't hold up the others. That's the one exception to rule 5.
+None.
 
 ## Rules that must always hold
 1. I'm only graded on a puzzle if the tutor's model and the real processes agree about it.
 2. The tutor only suggests a mistaken belief if its words predict the answer that I gave.
 3. No lock or helper from one scene survives into the next.
 4. The puzzle that's acted out and graded is the one that I was shown.
-5. After a wrong answer, my next puzzle tests a belief that would explain it, unless I start a new
-   game and choose none of those beliefs' topics.
+5. After a wrong answer, my next puzzle tests a belief that would explain it, whatever topics I
+   chose.
 6. However a game ends, even killed or on a full disk, my record is still valid, keeps its earlier
    lines, and has every grade that I was shown, once.
 7. I'm never said to have learned a topic without getting both answers right, in different games,
@@ -39,6 +37,8 @@
 - With `--topics`, every puzzle tests a chosen topic, and the rules here for picking a puzzle apply
   to the chosen topics alone. Suggestions, the run of right answers, the summary and the report
   still go by all fourteen. The choice isn't saved.
+- The exception is after a wrong answer that no chosen topic explains, in this game or on the
+  record's last line. The next puzzle is then picked exactly as it would be without `--topics`.
 - The order of the names in `--topics` makes no difference, and nor does a repeat. If the option is
   given twice, the last one counts, as for `--seed`.
 - An unknown or empty name in `--topics` exits with 2 under any command, before a record is opened.

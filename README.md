@@ -74,10 +74,11 @@ order breaks ties.
 
 `--topics unlink,exit` plays a game on those topics, with or without a record. The names are
 separated by commas, with no spaces, in any order. Every puzzle tests at least one of them, and may
-test others too. The tutor picks among them as it otherwise picks among all fourteen, and a
-suspected topic that wasn't chosen waits for another game. The suggestions, the record's lines, the
-summary and the report still cover every topic. An unknown or empty name is refused with exit code
-2.
+test others too. The tutor picks among them as it otherwise picks among all fourteen. But a wrong
+answer is always followed up, even on a record's last line, so if no chosen topic explains it, the
+next puzzle is picked as it would be without `--topics`. An older suspect that wasn't chosen waits
+for another game. The suggestions, the record's lines, the summary and the report still cover every
+topic. An unknown or empty name is refused with exit code 2.
 
 ## Records and reports
 `--record FILE` creates the record if it's missing, and adds a line for each graded puzzle:
@@ -118,10 +119,12 @@ belief's words is only tested. Without `--topics`, all fourteen topics count as 
 - **Suggestions.** After a wrong answer, the tutor prints all of the beliefs that predict it, and no
   others. The rule under "In fact:" is the one for the belief that's named above it. A right answer
   gets no belief, only the true rule for one that would have got the puzzle wrong.
-- **The next puzzle.** After a wrong answer, the game's next puzzle tests a belief that predicts
-  that answer. There's no new topic while a chosen one is suspected, going by all of the grades so
-  far.
-- **Chosen topics.** Every puzzle tests a chosen topic. A list of names is accepted if, and only if,
+- **The next puzzle.** After a wrong answer, the next puzzle tests a belief that predicts that
+  answer, whatever topics were chosen. If the answer is on a record's last line, it tests one of
+  that line's topics. There's no new topic while a chosen one is suspected, going by all of the
+  grades so far.
+- **Chosen topics.** Every puzzle tests a chosen topic, unless it follows a wrong answer that none
+  of them explains. It's then picked from all fourteen. A list of names is accepted if, and only if,
   each is a topic's, and the game then gets just those topics. No command starts if it's refused.
 - **The summary.** A belief is suspected from a wrong answer that it predicts until a right answer
   to a puzzle that tests it. The summary prints the true rule for just those beliefs.

@@ -124,16 +124,17 @@ pub fn play(puzzle_count: Int, seed: Int, record_path: Path? = none, chosen: Cho
           }
   }
 
-  // Every puzzle tests a chosen topic.
+  // Every puzzle tests a chosen topic, unless it follows up a miss that none of them explains.
   claim before ask_about(next) {
-    any topic in chosen {
-      model.believed_outcome(next, topic) is some(believed)
-        and believed != model.predict(next).outcome
-    }
+    last Student.next_lesson(taught, _, _) returned _
+      and (taught.has_unchosen_miss(chosen) or any topic in chosen {
+        model.believed_outcome(next, topic) is some(believed)
+          and believed != model.predict(next).outcome
+      })
   }
 
   // Every puzzle is invented for the lesson that was just picked, from all of the chosen topics and
-  // all of the grades so far.
+  // all of the grades so far. After such a miss, it's picked as if no topics had been chosen.
   claim before ask_about(next) {
     last inventor.invent returned puzzle and puzzle.scene == next
   }
@@ -143,7 +144,8 @@ pub fn play(puzzle_count: Int, seed: Int, record_path: Path? = none, chosen: Cho
   }
 
   claim before Student.next_lesson(student, _, among) {
-    identical(student.grades, grades_given()) and among == chosen
+    identical(student.grades, grades_given())
+      and among == if student.has_unchosen_miss(chosen) { Belief.all } else { chosen }
   }
 
   // With a record, each grade is saved once, before it's shown. Its line has this game's number.
@@ -180,10 +182,11 @@ pub fn play(puzzle_count: Int, seed: Int, record_path: Path? = none, chosen: Cho
     invariant if kept is some(file) { file.game == student.game }
     invariant RecordFile.add.calls.size == if record_path is none { 0 } else { student.grades.size }
     invariant if student.grades.last() is some(latest) and not latest.is_right() {
-      any belief in chosen { latest.is_explained_by(belief) }
+      any belief in Belief.all { latest.is_explained_by(belief) }
     }
 
-    puzzle = inventor.invent(edit rng, student.next_lesson(edit rng, chosen), asked)
+    lesson = student.next_lesson(edit rng, student.topics_in_play(chosen))
+    puzzle = inventor.invent(edit rng, lesson, asked)
     prove if student.grades.last() is some(latest) and not latest.is_right() {
       latest.is_explained_by(puzzle.target)
     }

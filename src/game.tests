@@ -249,9 +249,10 @@ test "any one topic is enough for a whole game" with Stage = FakeStage {}, Stdin
 
 test "a game on chosen topics still records, suggests and reviews every topic that it tests"
     with Stage = FakeStage {}, Stdin = typed("y") {
-  io.save("mia", "1 wrong n nesting\n")
+  earlier = "1 wrong n nesting\n1 right y exit\n"
+  io.save("mia", earlier)
   play(1, seed, "mia", [:first_close_releases])
-  expect io.read_text("mia") == "1 wrong n nesting\n2 wrong n first-close any-close\n"
+  expect io.read_text("mia") == "{earlier}2 wrong n first-close any-close\n"
 
   output = printed()
   (screen, some(ending)) = output.cut_text("=== You got") else panic("{output}")
@@ -263,8 +264,21 @@ test "a game on chosen topics still records, suggests and reviews every topic th
 }
 
 test "a choice lasts for one game" with Stage = FakeStage {}, Stdin = typed("yy") {
-  io.save("mia", "1 wrong y unlink\n")
+  earlier = "1 wrong y unlink\n1 right y shared\n"
+  io.save("mia", earlier)
   play(1, seed, "mia", [:exit_leaves_stale_lock])
   play(1, seed, "mia")
-  expect io.read_text("mia") == "1 wrong y unlink\n2 right y exit\n3 right y unlink\n"
+  expect io.read_text("mia") == "{earlier}2 right y exit\n3 right y unlink\n"
+}
+
+test "misses on a topic that isn't chosen are followed up as without a choice, until one is right"
+    with Stage = FakeStage {}, Stdin = typed("nnyynnyy") {
+  for name in ["mia", "raj"] { io.save("./{name}", "1 wrong n nesting\n1 wrong y unlink\n") }
+  play(4, seed, "mia", [:shared_keeps_all_out])
+  play(4, seed, "raj")
+  (practice, usual) = (Stage.scenes[..4], Stage.scenes[4..])
+  expect practice[..3] == usual[..3]
+  expect practice[..3].all(scene => inventor.catches(scene, :guards_the_name))
+  expect inventor.catches(practice[3], :shared_keeps_all_out)
+  expect inventor.catches(usual[3], :locks_nest)
 }

@@ -105,6 +105,21 @@ fn Student.evidence_for(self, belief: Belief) -> Int {
 
 fn Student.times_tested(self, belief: Belief) -> Size { @marks.count(mark => mark.tests(belief)) }
 
+// The topics to pick the next lesson from. A wrong answer is always followed up, so after one that
+// no chosen topic explains, they're all of the topics.
+pub fn Student.topics_in_play(self, chosen: Choice) -> Choice {
+  claim result == if @has_unchosen_miss(chosen) { Belief.all } else { chosen }
+
+  latest = @marks.last() else return chosen
+  if latest.is_right or chosen.any(topic => latest.tests(topic)) { chosen } else { Belief.all }
+}
+
+pub spec fn Student.has_unchosen_miss(self, chosen: [Belief]) -> Bool {
+  @marks.last() is some(latest)
+    and not latest.is_right
+    and every topic in latest.topics { not chosen.has(topic) }
+}
+
 // Among the chosen topics, follows up the latest wrong answer, or else an earlier one, or else
 // tries something new.
 pub fn Student.next_lesson(self, edit rng: Rng, chosen: Choice) -> Lesson {

@@ -12,7 +12,7 @@ fn Student.answer(edit self, scene: Scene, answer: Outcome) -> List<Belief> {
 
 fn Student.lesson(self, chosen: Choice = Belief.all) -> Lesson {
   var rng = random.new(1)
-  @next_lesson(edit rng, chosen)
+  @next_lesson(edit rng, @topics_in_play(chosen))
 }
 
 const forgot_the_child: List<Belief> = [
@@ -120,7 +120,7 @@ fn Student.possible_topics(self, chosen: Choice = Belief.all) -> List<Text> {
   var targets = Set<Belief>()
   for seed in 0..100 {
     var rng = random.new(seed)
-    targets.extend(@next_lesson(edit rng, chosen).targets)
+    targets.extend(@next_lesson(edit rng, @topics_in_play(chosen)).targets)
   }
 
   Belief.all.filter(belief => targets.has(belief)).map(belief => belief.topic)
@@ -177,15 +177,21 @@ test "a wrong answer is followed up by its chosen topics, even if another fits i
     == Lesson { targets: [:first_close_releases], distractions: 0 }
 }
 
-test "a chosen suspect comes first, even if the last wrong answer was on another topic" {
-  student = returning("1 wrong y exit\n1 wrong n nesting\n1 wrong n nesting")
+test "a chosen suspect comes first, even if an earlier wrong answer was on another topic" {
+  student = returning("1 wrong y exit\n1 wrong n nesting\n1 wrong n nesting\n1 right y shared")
   expect student.lesson(unlink_and_exit)
     == Lesson { targets: [:exit_leaves_stale_lock], distractions: 0 }
 }
 
+test "a last miss that no chosen topic explains is followed up as it is without a choice" {
+  earlier = each("1 wrong y exit", "1 wrong y unlink\n2 right y unlink")
+  student = returning("{earlier}\n2 wrong n nesting")
+  expect student.lesson(unlink_and_exit) == Lesson { targets: [:locks_nest], distractions: 0 }
+  expect student.lesson(unlink_and_exit) == student.lesson()
+}
+
 test "a suspect that isn't chosen holds up neither a new topic nor the answer that it needs" {
-  after_the_miss = each("", "2 right y shared")
-  student = returning("1 wrong y unlink\n2 right y unlink\n2 wrong n nesting\n{after_the_miss}")
+  student = returning("1 wrong y unlink\n2 right y unlink\n2 wrong n nesting\n2 right y shared")
   expect student.lesson(unlink_and_exit)
     == Lesson { targets: [:guards_the_name], distractions: 0, outcome: :kept_out }
 }

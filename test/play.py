@@ -98,7 +98,7 @@ for record, topics, is_honest in [("raj", "exit", True), ("ana", "first-close,un
 
 # Two short games are enough to learn two topics, though another is still suspected.
 with open("bo", "w") as file:
-    file.write("1 wrong n nesting\n")
+    file.write("1 wrong n nesting\n1 right y shared\n")
 for seed in [9, 10]:
     report = play(seed, 2, is_honest=True, options=["--topics", "unlink,exit", "--record", "bo"])
 for topic, standing in [("unlink", "learned"), ("exit", "learned"), ("nesting", "suspected")]:
