@@ -51,8 +51,8 @@ None.
   is refused with exit code 1, and nothing on standard output. A blank line or a CR is bad. A killed
   game never blocks the next, which waits half a second before it calls a record in use.
 - If a line can't be saved, the game stops with exit code 1 and doesn't show that grade. If its
-  record is edited, moved or removed, it stops so at its next grade, and saves nothing over the
-  change.
+  record is edited, moved or removed, even during a save, the change stays, and the game stops so at
+  that grade or the next. Rule 6 comes first, and README.md lists the changes that can be lost.
 - A belief about the process or the descriptor that took a lock predicts nothing about a scene in
   which a second one takes that lock too. Nor does the belief that locks nest, if a lock changes its
   mode. Such a scene neither suggests the belief nor clears it.

@@ -107,6 +107,22 @@ folder, and another hard link to it keeps the old version. A game that's killed 
 leave a hidden draft there, which the next save removes. A record may be a symbolic link, unless
 that leads out of /tmp or `$TMPDIR`.
 
+If a record is edited, moved or removed during a game, even in the middle of a save, the change
+stays, and the game stops with exit code 1 at that grade or the next. A save swaps its draft with the
+record, and swaps them back if it finds that the record had changed. These changes can still be lost:
+
+- What's written through a descriptor that was opened before a save and is used after it, as by
+  `cat >> mia.txt`. It goes to the old version, and the game doesn't notice.
+- A change made just before the swap, if the game is killed, or the power or the disk fails, before
+  it swaps back. The record is still whole. The changed version is in the hidden draft, until the
+  next save removes that.
+- One of two changes, if the first comes just before the swap, and the second before the swap back.
+- A change made just before the rename that takes the swap's place on a disk that can't swap two
+  names, such as NFS.
+- A change of the record's permissions or owner during a save.
+
+An editor that reads the record before a save, and writes it afterward, drops that save's line.
+
 ## What's proved
 Here, what a belief predicts is what the tutor's model works out for it. That this matches the
 belief's words is only tested. Without `--topics`, all fourteen topics count as chosen.
@@ -178,7 +194,8 @@ and has at most eight steps. The rules above for choosing puzzles rest on that c
   lines that were read. The reports' counts, order and layout.
 - That a record stays whole through a power cut or a full disk (src/record_file.tests), or a kill,
   and that it's kept from a second game, but not by a killed one (test/records.py).
-- That a game saves nothing over a record that someone has edited, moved or removed.
+- That an edit, a move or a removal of the record stays, and stops the game, at every point in a
+  save (src/meddling.tests), and just before the swap on a real disk (test/changes.py).
 - That a game without a record is as it was before there were records, on three long games, and
   that one with a record and no `--topics` is as it was before that option, on two more.
 - That the order of the chosen topics makes no difference, that naming all fourteen is the same as

@@ -69,6 +69,30 @@ test "a change stays, and stops the game by the next grade, at whatever point in
     if left is some(files) {
       expect (read_file("mia"), read_file("old")) == files
       expect exit_code == 1 and game.stdout().size <= 2
+      names = main_host().run_function(() => io.list_names("."))
+      expect names.filter(name => name.starts_with(".")) == []  // No draft is left.
     }
+  })
+}
+
+test "a power cut that follows an edit leaves a whole version, with every grade that was saved"
+    with scenarios {
+  (operation, changes_left, seed) = (each(1..=last_operation), each(0..5), each(0..3))
+  scenarios.run(save_twice, autostart: false, files: [("mia", earlier.bytes)], () => {
+    game = start_command("")
+    expect becomes_true(1s, () => game.stdout() == ".")
+    _ = sim.pause_at_file_operation(
+      operation,
+      5m,
+      () => game.wait_for_exit(9m),
+      _ => {
+        main_host().run_function(() => Change.replaced.make())
+        main_host().edit_disk(disk => { disk.power_loss_after = changes_left })
+      },
+    )
+
+    main_host().edit_disk(disk => disk.restart(seed))
+    marks = record.parse("mia", read_file("mia") else panic("the record is still there"))
+    expect marks.size - 2 >= game.stdout().size - 1 and marks[2..].all(added => added == mark)
   })
 }

@@ -15,6 +15,7 @@ fn open_record(path: Path = "mia") -> RecordFile {
 }
 
 test "a missing record is created, and gets a line for each mark" {
+  Fs.supports_swaps = each(true, false)
   var file = open_record()
   expect file.game == 1 and io.read_text("mia") == ""
   for _ in 0..2 { file.add(exit_mark(1)) }
@@ -74,6 +75,7 @@ test "a disk that fills at any byte leaves the record as it was, and no draft" {
 }
 
 test "nothing is saved over someone else's change" {
+  Fs.supports_swaps = each(true, false)
   var file = open_record()
   match each(0..3) {
     0 => io.open_to_write("mia").add(earlier)
@@ -99,7 +101,9 @@ test "a record that's moved or removed isn't brought back" {
 test "a power cut at any point leaves whole lines, and every one that was saved" {
   io.save("mia", "{earlier}\n")
   var saved = 0
-  Disk.power_loss_after = each(0..16)
+  Fs.supports_swaps = each(true, false)
+  changes_before_the_cut = each(0..=20)
+  Disk.power_loss_after = changes_before_the_cut
   {
     var file = open_record()
     for _ in 0..2 {
@@ -108,6 +112,7 @@ test "a power cut at any point leaves whole lines, and every one that was saved"
     }
   } catch _ {}
 
+  if changes_before_the_cut == 20 { expect saved == 2 }  // So no point was left out.
   Disk.restart(each(0..10))
   with_lines = [saved, saved + 1].map(count => "{earlier}\n{"5 right y exit\n".repeat(count)}")
   expect with_lines.has(io.read_text("mia"))
@@ -117,6 +122,16 @@ test "a power cut at any point leaves whole lines, and every one that was saved"
   var next = open_record()
   next.add(exit_mark(next.game))
   expect io.list_names(".") == ["mia"]
+}
+
+test "whichever call fails, a save leaves the record whole, and has its line if it succeeds" {
+  io.save("mia", "{earlier}\n")
+  var file = open_record(), is_saved = true
+  Fs.failing_calls = [each(0..40)]
+  file.add(exit_mark(5)) catch _ { is_saved = false }
+  Fs.failing_calls = []
+  contents = io.read_text("mia")
+  expect contents == "{earlier}\n5 right y exit\n" or (contents == "{earlier}\n" and not is_saved)
 }
 
 test "a device isn't a record" {
