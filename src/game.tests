@@ -282,3 +282,17 @@ test "misses on a topic that isn't chosen are followed up as without a choice, u
   expect inventor.catches(practice[3], :shared_keeps_all_out)
   expect inventor.catches(usual[3], :locks_nest)
 }
+
+test "one answer, given every time, doesn't pass practice on a topic" {
+  (topic, answer) = each(
+    (Belief.shared_keeps_all_out, "y"),
+    (Belief.other_close_is_harmless, "y"),
+    (Belief.first_close_releases, "n"),
+  )
+
+  with Stage = FakeStage {}, Stdin = typed(answer.repeat(10)) {
+    play(10, each(1..=5), chosen: [topic])
+  }
+
+  expect printed().contains(" of 10 right") and not printed().contains("10 of 10 right")
+}
