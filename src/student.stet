@@ -153,6 +153,9 @@ pub fn Student.next_lesson(self, edit rng: Rng, chosen: Choice) -> Lesson {
     every target in result.targets { result.outcome == missing_answer(@marks, target, @game) }
   }
 
+  // With fewer than fourteen topics, the true answer is never left to the search, which favors one.
+  claim if any topic in Belief.all { not chosen.has(topic) } { result.outcome is not none }
+
   // There's always something to ask about.
   claim not result.targets.is_empty()
 

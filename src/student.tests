@@ -219,3 +219,42 @@ test "the order of the chosen topics makes no difference, and nor does a repeat"
   student = Student.new(1, marks)
   expect student.lesson(chosen.reversed() + chosen) == student.lesson(chosen)
 }
+
+// Out of 1,000 seeds, how many have the next puzzle's true answer be this one.
+fn Student.times_drawn(self, chosen: Choice, outcome: Outcome) -> Int {
+  var count = 0
+  for seed in 0..1000 {
+    var rng = random.new(seed)
+    if @next_lesson(edit rng, @topics_in_play(chosen)).outcome == outcome { count += 1 }
+  }
+
+  count
+}
+
+test "in practice, either true answer is as likely, for any topic and whatever went before" {
+  topic = each(Belief.all)
+  earlier = each(
+    "",
+    "1 wrong y T",
+    "1 wrong n T",
+    "1 wrong y T\n1 right y T",
+    "1 right y T\n2 right n T",
+    "1 right n T\n1 right y T",
+  )
+
+  student = returning(earlier.replace("T", topic.topic))
+  expect 450 <= student.times_drawn([topic], each(Outcome.all)) <= 550
+}
+
+test "an answer is drawn for up to thirteen topics, however often they're named" {
+  thirteen = Belief.all.filter(topic => topic is not :locks_nest)
+  student = returning(each("", "1 wrong y exit", "1 wrong y exit\n1 right y shared"))
+  outcome = each(Outcome.all)
+  expect 450 <= student.times_drawn(thirteen + [:guards_the_name], outcome) <= 550
+  expect student.times_drawn(Belief.all, outcome) == 0
+}
+
+test "no answer is drawn if just one could make a topic learned, or for an unchosen follow-up" {
+  expect returning("1 right y exit").times_drawn([:exit_leaves_stale_lock], :kept_out) == 1000
+  expect returning("1 wrong n nesting").times_drawn(unlink_and_exit, each(Outcome.all)) == 0
+}
