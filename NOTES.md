@@ -39,6 +39,9 @@ None.
   still go by all fourteen. The choice isn't saved.
 - The exception is after a wrong answer that no chosen topic explains, in this game or on the
   record's last line. The next puzzle is then picked exactly as it would be without `--topics`.
+- With fewer than fourteen different topics, each puzzle's true answer is drawn from the seed, `y`
+  or `n` with equal chance, even for a follow-up. It isn't drawn for a puzzle that's picked as it
+  would be without `--topics`, or for a new topic that just one answer could make learned.
 - The order of the names in `--topics` makes no difference, and nor does a repeat. If the option is
   given twice, the last one counts, as for `--seed`.
 - An unknown or empty name in `--topics` exits with 2 under any command, before a record is opened.

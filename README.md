@@ -80,6 +80,10 @@ next puzzle is picked as it would be without `--topics`. An older suspect that w
 for another game. The suggestions, the record's lines, the summary and the report still cover every
 topic. An unknown or empty name is refused with exit code 2.
 
+So that practice can't be passed without reading, a game on fewer than fourteen topics draws each
+puzzle's true answer from the seed, `y` or `n` with equal chance. The exceptions are that follow-up,
+and a new topic that just one answer could make learned.
+
 ## Records and reports
 `--record FILE` creates the record if it's missing, and adds a line for each graded puzzle:
 
@@ -152,6 +156,8 @@ belief's words is only tested. Without `--topics`, all fourteen topics count as 
   that topic learned, the puzzle has that answer. The proof relies on the tutor's own code for three
   things, which are only tested: which topics this game has tested, the order of the standings
   (shaky, unseen, passed, learned), and whether an answer would make a topic learned.
+- **Practice.** When a puzzle is picked from fewer than fourteen topics, its true answer is fixed
+  first, and the puzzle has it. That this is a fair draw is only tested.
 - **Saving.** With a record, each grade is saved once before it's shown, with the right verdict,
   the true answer and every topic that it tested, chosen or not. A save adds one line to the game's
   copy of the record, and only succeeds once the new file has been written, synced, locked and put

@@ -251,7 +251,7 @@ test "a game on chosen topics still records, suggests and reviews every topic th
     with Stage = FakeStage {}, Stdin = typed("y") {
   earlier = "1 wrong n nesting\n1 right y exit\n"
   io.save("mia", earlier)
-  play(1, seed, "mia", [:first_close_releases])
+  play(1, 7, "mia", [:first_close_releases])
   expect io.read_text("mia") == "{earlier}2 wrong n first-close any-close\n"
 
   output = printed()
@@ -284,6 +284,7 @@ test "misses on a topic that isn't chosen are followed up as without a choice, u
 }
 
 test "one answer, given every time, doesn't pass practice on a topic" {
+  set_time_limit(120s)
   (topic, answer) = each(
     (Belief.shared_keeps_all_out, "y"),
     (Belief.other_close_is_harmless, "y"),

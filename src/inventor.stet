@@ -60,8 +60,8 @@ fn meets(scene: Scene, goal: Goal) -> Bool {
     model.believed_outcome(scene, goal.target)
   }
 
-  truth = model.predict(scene).outcome
-  believed is not none and believed != truth and (goal.outcome is none or goal.outcome == truth)
+  // There are only two answers, so a wrong one that isn't the goal's makes the goal's the true one.
+  believed is not none and believed != goal.outcome and believed != model.predict(scene).outcome
 }
 
 // What counts against a candidate, worst first. A scene that catches all of several suspected

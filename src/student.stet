@@ -150,11 +150,19 @@ pub fn Student.next_lesson(self, edit rng: Rng, chosen: Choice) -> Lesson {
 
   // Its puzzle has the one answer that could make it learned, if there's just one.
   claim if not @suspects_any(chosen) {
-    every target in result.targets { result.outcome == missing_answer(@marks, target, @game) }
+    every target in result.targets {
+      if missing_answer(@marks, target, @game) is some(needed) { result.outcome == needed }
+    }
   }
 
   // With fewer than fourteen topics, the true answer is never left to the search, which favors one.
   claim if any topic in Belief.all { not chosen.has(topic) } { result.outcome is not none }
+
+  // With all of them, it's left to the search unless a new topic needs one.
+  claim if result.outcome is not none and every topic in Belief.all { chosen.has(topic) } {
+    not @suspects_any(chosen)
+      and every target in result.targets { result.outcome == missing_answer(@marks, target, @game) }
+  }
 
   // There's always something to ask about.
   claim not result.targets.is_empty()
@@ -162,7 +170,7 @@ pub fn Student.next_lesson(self, edit rng: Rng, chosen: Choice) -> Lesson {
   suspects = @to_follow_up(chosen)
   if suspects.first() is some(likeliest) {
     targets = suspects.filter(belief => @evidence_for(belief) == @evidence_for(likeliest))
-    return Lesson { targets, distractions: 0 }
+    return Lesson { targets, distractions: 0, outcome: drawn_outcome(edit rng, chosen) }
   }
 
   target =
@@ -170,8 +178,15 @@ pub fn Student.next_lesson(self, edit rng: Rng, chosen: Choice) -> Lesson {
   Lesson {
     targets: [target],
     distractions: min(@streak() / 2, max_distractions),
-    outcome: missing_answer(@marks, target, @game),
+    outcome: missing_answer(@marks, target, @game) else drawn_outcome(edit rng, chosen),
   }
+}
+
+// Most topics' puzzles would nearly always have the same true answer, so a game on only some topics
+// tosses a coin for it.
+fn drawn_outcome(edit rng: Rng, chosen: Choice) -> Outcome? {
+  if Belief.all.all(topic => chosen.has(topic)) { return none }
+  if rng.chance(0.5) { Outcome.kept_out } else { Outcome.gets_in }
 }
 
 // The chosen topics that the latest answer missed, or else all of the chosen suspects, likeliest

@@ -173,14 +173,14 @@ test "a wrong answer is followed up by its chosen topics, even if another fits i
   var student = Student.new()
   _ = student.answer(stray_close(:whole_file), :gets_in)
   expect student.answer(forgotten_child(:whole_file), :gets_in).first() == :any_close_releases
-  expect student.lesson([:locks_nest, :first_close_releases])
-    == Lesson { targets: [:first_close_releases], distractions: 0 }
+  lesson = student.lesson([:locks_nest, :first_close_releases])
+  expect lesson.targets == [:first_close_releases] and lesson.distractions == 0
 }
 
 test "a chosen suspect comes first, even if an earlier wrong answer was on another topic" {
   student = returning("1 wrong y exit\n1 wrong n nesting\n1 wrong n nesting\n1 right y shared")
-  expect student.lesson(unlink_and_exit)
-    == Lesson { targets: [:exit_leaves_stale_lock], distractions: 0 }
+  lesson = student.lesson(unlink_and_exit)
+  expect lesson.targets == [:exit_leaves_stale_lock] and lesson.distractions == 0
 }
 
 test "a last miss that no chosen topic explains is followed up as it is without a choice" {
