@@ -297,3 +297,11 @@ test "one answer, given every time, doesn't pass practice on a topic" {
 
   expect printed().contains(" of 10 right") and not printed().contains("10 of 10 right")
 }
+
+test "the replay shows which of two shared locks a refusal dropped"
+    with Stage = FakeStage {}, Stdin = typed("y") {
+  play(1, 0, chosen: [:refused_upgrade_keeps_lock])
+  screen = on_one_line(printed())
+  expect screen.contains("4. Ann locks fd2 Ann (fd1, fd2): shared whole-file is kept out")
+  expect screen.contains("5. Ann is refused Ann (fd1): shared whole-file is kept out")
+}
