@@ -1,7 +1,10 @@
+import random
 import ./belief { Belief }
+import ./believer { Believer }
 import ./examples {
   ann, ben, exclusive_lock, forgotten_child, locked_then, refused_upgrade, shared_lock,
 }
+import ./improviser
 import ./model
 
 fn replay_of(scene: Scene) -> Text {
@@ -92,6 +95,73 @@ test "a replay has a line for each lock, and marks one on an unlinked file" {
 }
 
 expect replay_of(refused_upgrade(:whole_file)).contains("5. Ann is refused  Ben: shared whole-file")
+
+// What a replay should say of each sort of lock that's held.
+fn held_locks(student: Believer) -> List<Text> {
+  var lines = List<Text>()
+  for lock in Kind.all.flat_map(kind => Mode.all.map(mode => Lock { kind, mode })) {
+    for place in ["", " (old file)"] {
+      names = Role.all.filter_map(role => {
+        fds = student.holding_through(role, lock, is_old: place != "").map(each => fd(each))
+        if fds.is_empty() { return none }
+        some(
+          if lock.kind is :process_owned {
+            "{role.title}"
+          } else {
+            "{role.title} ({fds.join(", ")})"
+          }
+        )
+      })
+
+      if not names.is_empty() {
+        lines.push("{names.join(", ")}: {lock.mode.name} {kind_name(lock.kind)}{place}")
+      }
+    }
+  }
+
+  if lines.is_empty() { ["nobody"] } else { lines }
+}
+
+// The middle column of a replay, with the rows of each step joined.
+fn holder_cells(screen: Str) -> List<Text> {
+  rows = screen.lines()
+  start = rows[2].cut_text("Who holds").0.size
+  end = rows[2].cut_text("A newcomer").0.size
+  var cells = List<Text>()
+  for row in rows[3..] {
+    cell = row.first_bytes(end)[start..].trim()
+    if row[2] == ' ' { cells[cells.size - 1].add(" {cell}") } else { cells.push(cell) }
+  }
+
+  cells
+}
+
+fn expect_full_replay(scene: Scene) {
+  screen = replay_of(scene)
+  expect (puzzle(scene) + screen).lines().all(line => line.size <= 80)
+
+  var student = Believer.new(none, :first_call)
+  for at, cell in holder_cells(screen) {
+    _ = student.follow(scene.steps[at])
+    expected = held_locks(student)
+    expect expected.all(line => cell.contains(line)) and cell.size == expected.join(" ").size
+  }
+}
+
+test "a replay names every lock, holder and descriptor, and no others, in 80 columns" {
+  var rng = random.new(1)
+  for _ in 0..2000 { expect_full_replay(improviser.improvise(edit rng, 8)) }
+}
+
+test "so does the replay of a lock that has as many holders and descriptors as it can" {
+  kind = each(Kind.all)
+  copies = Descriptor.all[1..].map(to => ann(:duplicate(:a, to)))
+  last_steps: List<Step> = [
+    each(ann(:unlink), ann(:fork(:dee))),
+    ann(each(Action.fork(:cal), :unlock(:a, kind))),
+  ]
+  expect_full_replay(locked_then(kind, copies + last_steps))
+}
 
 test "a long paragraph is wrapped, and indented under its lead" {
   lines = paragraph(each(Belief.all).correction(), "  - ").lines().map(line => copy line)
