@@ -21,9 +21,12 @@ None.
 
 ## Other rules
 - Every lock covers the whole file. There are no byte ranges.
-- Agreement covers every step: whether a lock was refused, who holds what, and whether a newcomer
-  would get in. A puzzle that isn't graded uses up its turn, and changes neither the score nor what
-  the tutor suspects. It adds no line to a record, and its topic stays in play.
+- Agreement covers every step: whether a lock was refused, who holds what through which descriptors,
+  and whether a newcomer would get in. A puzzle that isn't graded uses up its turn, and changes
+  neither the score nor what the tutor suspects. It adds no line to a record, and its topic stays in
+  play.
+- A game's screens fit 80 columns. In a replay, a lock whose holders are too long for one row goes on
+  in indented rows.
 - A puzzle has at most eight steps. It doesn't say whether a lock in it is granted, since that's
   part of the prediction.
 - Every puzzle is one that some mistaken belief gets wrong. The first new topics are the stray close

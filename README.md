@@ -32,7 +32,8 @@ In fact: A process loses its process-owned lock as soon as it closes any
 ```
 
 Nothing in that replay comes from the tutor's model. The holders are what the kernel lists, and a
-real newcomer tries the lock after every step.
+real newcomer tries the lock after every step. For a whole-file or open-file lock, the replay also
+names each descriptor that a holder has it through, as in `Ann (fd1, fd2): shared whole-file`.
 
 ## Running it
 It needs Linux 5.14 or later with /proc, and a C compiler to build. Keep `whoholds.foreign` beside
@@ -132,8 +133,9 @@ Here, what a belief predicts is what the tutor's model works out for it. That th
 belief's words is only tested. Without `--topics`, all fourteen topics count as chosen.
 
 - **Grading.** A puzzle is graded if, and only if, what the tutor saw the real processes do matches
-  its model at every step. They're given the scene that was printed before the answer was read. The
-  closing score counts this game's right answers.
+  its model at every step, down to the descriptors that each lock is held through. They're given the
+  scene that was printed before the answer was read. The closing score counts this game's right
+  answers.
 - **The replay.** Before a puzzle is graded, or found not to be gradable, the tutor prints a replay
   of what it saw.
 - **Suggestions.** After a wrong answer, the tutor prints all of the beliefs that predict it, and no
@@ -206,4 +208,5 @@ and has at most eight steps. The rules above for choosing puzzles rest on that c
   that one with a record and no `--topics` is as it was before that option, on two more.
 - That the order of the chosen topics makes no difference, that naming all fourteen is the same as
   leaving the option out, and the error and exit code for an unknown name.
-- The wording of steps, replays and beliefs, and that wrapping a paragraph keeps its words.
+- The wording of steps, replays and beliefs, and that wrapping a paragraph keeps its words. On 2,000
+  random scenes, a replay names just the locks and descriptors that are held, and fits 80 columns.

@@ -33,8 +33,8 @@ pub fn Believer.answer(self, attempt: Lock) -> Outcome {
   if @in_the_way(newcomer, attempt.mode).is_empty() { :gets_in } else { :kept_out }
 }
 
-// The descriptors through which a process has this sort of lock, on the file that has the name or on
-// an older one.
+// The descriptors through which a process has this sort of lock, on the file that has the name or
+// on an older one.
 pub fn Believer.holding_through(self, role: Role, lock: Lock, is_old: Bool) -> List<Descriptor> {
   @descriptors(role).filter(descriptor => {
     slot = @slot(role, descriptor, lock.kind)

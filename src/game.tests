@@ -86,9 +86,9 @@ const right_answers = "nyyyynynyynyynyynyynnyynyyyynynnyyyyyyyn"
 // A digest may only change for a fix that calls for other puzzles or screens.
 test "without a record, a seed and its answers give the game that they always did" {
   (old_seed, answers, digest) = each(
-    (1057, mixed_answers, "1cb41c0edfdc8983"),
-    (1, mixed_answers, "34a356f8256c6ac0"),
-    (3, right_answers, "9006846f0738f606"),
+    (1057, mixed_answers, "05ac7629beba54fa"),
+    (1, mixed_answers, "2cb3e91d32e9680a"),
+    (3, right_answers, "d42c65179a86d5a7"),
   )
 
   with Stage = FakeStage {}, Stdin = typed(answers) { play(answers.size, old_seed) }
@@ -101,8 +101,8 @@ const ends_wrong = "1 right y upgrade\n2 wrong n nesting\n2 wrong n first-close 
 test "with no choice of topics, a seed, record and answers give the game that they always did" {
   set_time_limit(120s)
   (earlier, answers, digest) = each(
-    (ends_right, "yyyyyyyyyyyyyyyy", "3b94083b6ed06f8d"),
-    (ends_wrong, "nnnnyynnyynyynny", "998b04ac42bbf0e6"),
+    (ends_right, "yyyyyyyyyyyyyyyy", "ffa57b4410f0cb55"),
+    (ends_wrong, "nnnnyynnyynyynny", "ff768af0fc1c6539"),
   )
 
   io.save("mia", earlier)

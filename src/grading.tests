@@ -1,4 +1,5 @@
 import ./examples { ann, cal, exclusive_lock, forgotten_child, locked_then, stray_close }
+import ./scene { Holding }
 
 test "an answer is right if it's what the real processes did" {
   scene = stray_close(:process_owned)
@@ -22,11 +23,12 @@ test "a belief that gives no answer is neither tested nor an explanation" {
 test "any difference between the model and the real processes leaves a puzzle ungraded" {
   scene = forgotten_child(:whole_file)
   var observed = model.predict(scene)
-  match each(0..5) {
+  match each(0..6) {
     0 => observed.outcome = :gets_in
     1 => observed.frames[1].was_refused = true
     2 => observed.frames[2].outcome = :gets_in
     3 => observed.frames[3].holdings = Set()
+    4 => observed.frames[3].holdings = Set.of([Holding.new(:cal, :b, scene.attempt, false)])
     else => _ = observed.frames.pop()
   }
 

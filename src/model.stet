@@ -120,7 +120,7 @@ fn World.holdings(self) -> Set<Holding> {
   for handle in @handles {
     for held in @locks.filter(each => handle.owns(each)) {
       is_unlinked = handle.file != @named_file
-      holdings.add(Holding { role: handle.role, lock: held.lock, is_unlinked })
+      holdings.add(Holding.new(handle.role, handle.descriptor, held.lock, is_unlinked))
     }
   }
 

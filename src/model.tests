@@ -44,7 +44,7 @@ test "after an unlink, the lock is still held on a file that the newcomer doesn'
   kind = each(Kind.all)
   trace = predict(locked_then(kind, [ben(:unlink)]))
   expect trace.outcome == :gets_in
-  holding = Holding { role: :ann, lock: exclusive_lock(kind), is_unlinked: true }
+  holding = Holding.new(:ann, :a, exclusive_lock(kind), is_unlinked: true)
   expect trace.frames[2].holdings == Set.of([holding])
 }
 

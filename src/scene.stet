@@ -40,7 +40,14 @@ pub data Scene { steps: List<Step>, attempt: Lock }
 pub type Outcome = gets_in | kept_out
 
 // A lock that a process has, either as its own or through one of its descriptors.
-pub data Holding { role: Role, lock: Lock, is_unlinked: Bool }
+pub data Holding { role: Role, descriptor: Descriptor?, lock: Lock, is_unlinked: Bool }
+  where (descriptor is none) == (lock.kind is :process_owned)
+
+// For a lock that's found under this descriptor.
+pub fn Holding.new(role: Role, under: Descriptor, lock: Lock, is_unlinked: Bool) -> Holding {
+  descriptor = if lock.kind is :process_owned { none } else { some(under) }
+  Holding { role, descriptor, lock, is_unlinked }
+}
 
 // How things stand after one step. `outcome` is what a newcomer would find at that point.
 pub data Frame { was_refused: Bool, holdings: Set<Holding>, outcome: Outcome }

@@ -112,10 +112,12 @@ fn fd(fds: Map<Descriptor, Int>, descriptor: Descriptor) -> Int {
 fn Cast.holdings(self, edit troupe: Troupe) -> Set<Holding> {
   var holdings = Set<Holding>()
   for role, fds in @open_fds {
-    for _, number in fds {
+    for descriptor, number in fds {
       reply = troupe.ask(:actor(role), :inspect(number))
       :inspected(locks, is_unlinked) = reply else fail unexpected(reply)
-      for lock in locks { holdings.add(Holding { role, lock, is_unlinked }) }
+      for lock in locks {
+        holdings.add(Holding.new(role, descriptor, lock, is_unlinked))
+      }
     }
   }
 

@@ -8,6 +8,9 @@ import ./stage { Performance }
 
 const width = 78.0
 
+// A replay's other columns and its margins take up to 35 of the 80.
+const holders_width = 45
+
 // Fills lines with the text, after `lead` on the first and as many spaces on the rest.
 pub fn paragraph(text: Str, lead: Str = "") -> Text {
   one_line = text.replace("\n", " ")
@@ -52,18 +55,52 @@ fn columns(rows: [List<Text>]) -> Text {
   unicode.format_table(rows, []).lines().map(line => "  {line.trim_end()}\n").join("")
 }
 
-// Has a line for each sort of lock that's held, such as "Ann, Cal: shared open-file".
+// Has an entry for each sort of lock that's held, such as "Ann (fd1, fd2), Cal (fd1): shared
+// open-file". It takes more than one line if it has to.
 fn holders(holdings: Set<Holding>) -> List<Text> {
   if holdings.is_empty() { return ["nobody"] }
-  by_role = holdings.keys().sorted_by(held => (Int(held.role), Int(held.lock.kind)))
-  var names_by_lock = Map<Text, List<Text>>()
-  for held in by_role {
+  in_order = holdings.keys().sorted_by(held => {
+    (Int(held.role), Int(held.lock.kind), held.descriptor.map(each => Int(each)) else 0)
+  })
+
+  var by_lock = Map<Text, List<Holding>>()
+  for held in in_order {
     place = if held.is_unlinked { " (old file)" } else { "" }
     lock = "{held.lock.mode.name} {kind_name(held.lock.kind)}{place}"
-    names_by_lock.get_or_insert(lock, []).push(held.role.title)
+    by_lock.get_or_insert(lock, []).push(held)
   }
 
-  names_by_lock.map((lock, names) => "{names.join(", ")}: {lock}")
+  var lines = List<Text>()
+  for lock, group in by_lock {
+    names = group.chunks_by(held => held.role).map(own => holder_name(own))
+    lines.append(holder_lines(names, lock))
+  }
+
+  lines
+}
+
+// The holdings are one process's, and of one sort of lock.
+fn holder_name(own: [Holding]) -> Text {
+  title = own[0].role.title
+  fds = own.filter_map(held => held.descriptor.map(each => fd(each)))
+  if fds.is_empty() { title } else { "{title} ({fds.join(", ")})" }
+}
+
+// A line is only broken after a holder, and the rest is indented.
+fn holder_lines(names: [Text], lock: Str) -> List<Text> {
+  var phrases = names[..names.size - 1].map(name => "{name},")
+  phrases.extend(["{names[names.size - 1]}:", "{lock}"])
+
+  var lines: List<Text> = [phrases[0]]
+  for phrase in phrases[1..] {
+    if lines[lines.size - 1].size + 1 + phrase.size <= holders_width {
+      lines[lines.size - 1].add(" {phrase}")
+    } else {
+      lines.push("  {phrase}")
+    }
+  }
+
+  lines
 }
 
 fn deed(action: Action) -> Text {

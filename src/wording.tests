@@ -76,11 +76,11 @@ test "a replay shows who holds the lock after each step" {
   expect replay_of(forgotten_child(:whole_file)) == """
     Real processes acted it out (Ann 41, newcomer 40):
 
-      After             Who holds a lock now            A newcomer
-      1. Ann opens fd1  nobody                          gets in
-      2. Ann locks fd1  Ann: exclusive whole-file       is kept out
-      3. Ann forks Cal  Ann, Cal: exclusive whole-file  is kept out
-      4. Ann exits      Cal: exclusive whole-file       is kept out
+      After             Who holds a lock now                        A newcomer
+      1. Ann opens fd1  nobody                                      gets in
+      2. Ann locks fd1  Ann (fd1): exclusive whole-file             is kept out
+      3. Ann forks Cal  Ann (fd1), Cal (fd1): exclusive whole-file  is kept out
+      4. Ann exits      Cal (fd1): exclusive whole-file             is kept out
 
     """
 }
@@ -89,12 +89,21 @@ test "a replay has a line for each lock, and marks one on an unlinked file" {
   scene =
     locked_then(:open_file, [ann(:unlink), ben(:open(:b)), ben(:lock(:b, shared_lock(:open_file)))])
   expect replay_of(scene).lines().last_items(2) == [
-    "  5. Ben locks fd2  Ann: exclusive open-file (old file)  is kept out",
-    "                    Ben: shared open-file",
+    "  5. Ben locks fd2  Ann (fd1): exclusive open-file (old file)  is kept out",
+    "                    Ben (fd2): shared open-file",
   ]
 }
 
-expect replay_of(refused_upgrade(:whole_file)).contains("5. Ann is refused  Ben: shared whole-file")
+expect replay_of(refused_upgrade(:whole_file))
+  .contains("5. Ann is refused  Ben (fd2): shared whole-file")
+
+test "a lock with too many descriptors for one line goes on in the next" {
+  scene = locked_then(:open_file, [ann(:duplicate(:a, :b)), ann(:fork(:cal))])
+  expect replay_of(scene).lines().last_items(2) == [
+    "  4. Ann forks Cal  Ann (fd1, fd2), Cal (fd1, fd2):      is kept out",
+    "                      exclusive open-file",
+  ]
+}
 
 // What a replay should say of each sort of lock that's held.
 fn held_locks(student: Believer) -> List<Text> {

@@ -103,3 +103,8 @@ for seed in [9, 10]:
     report = play(seed, 2, is_honest=True, options=["--topics", "unlink,exit", "--record", "bo"])
 for topic, standing in [("unlink", "learned"), ("exit", "learned"), ("nesting", "suspected")]:
     assert f"\n{topic:17}{standing} " in report, report
+
+# The kernel's own list shows which of two shared locks a refusal dropped.
+screen = play(0, 1, is_honest=True, options=["--topics", "upgrade"])
+assert re.search(r"Ann locks fd2 +Ann \(fd1, fd2\): shared whole-file .*\n"
+                 r".*Ann is refused +Ann \(fd1\): shared whole-file ", screen), screen
