@@ -1,7 +1,9 @@
 # Notes
 
 ## Open questions about the spec
-None.
+- Does flock-apart predict anything if the refusal that it expects is a real one, as when a child
+  tries a process-owned lock through the descriptor that its parent locked? It doesn't, since the
+  owner's rule covers any refusal because of a lock from the same open file.
 
 ## Rules that must always hold
 1. I'm only graded on a puzzle if the tutor's model and the real processes agree about it.
@@ -25,8 +27,8 @@ None.
   and whether a newcomer would get in. A puzzle that isn't graded uses up its turn, and changes
   neither the score nor what the tutor suspects. It adds no line to a record, and its topic stays in
   play.
-- A game's screens fit 80 columns. In a replay, a lock whose holders are too long for one row goes on
-  in indented rows.
+- A game's screens fit 80 columns. In a replay, a lock whose holders are too long for one row goes
+  on in indented rows.
 - A puzzle has at most eight steps. It doesn't say whether a lock in it is granted, since that's
   part of the prediction.
 - Every puzzle is one that some mistaken belief gets wrong. The first new topics are the stray close
@@ -73,7 +75,8 @@ None.
   and the next puzzle tries to tell the leaders apart.
 - Every two right answers in a row allow one more distracting step, up to three, if it fits in the
   eight. A follow-up has none.
-- `q`, or the end of the input, ends the game with its summary. The exit code is 0 whatever the score.
+- `q`, or the end of the input, ends the game with its summary. The exit code is 0 whatever the
+  score.
 - If a scene can't be acted out, or a helper is silent for ten seconds, the program stops with exit
   code 1. `check` also exits with 1 if any scene disagrees.
 - If a helper is still alive ten seconds after its scene was killed, as one that a debugger holds

@@ -113,8 +113,9 @@ leave a hidden draft there, which the next save removes. A record may be a symbo
 that leads out of /tmp or `$TMPDIR`.
 
 If a record is edited, moved or removed during a game, even in the middle of a save, the change
-stays, and the game stops with exit code 1 at that grade or the next. A save swaps its draft with the
-record, and swaps them back if it finds that the record had changed. These changes can still be lost:
+stays, and the game stops with exit code 1 at that grade or the next. A save swaps its draft with
+the record, and swaps them back if it finds that the record had changed. These changes can still be
+lost:
 
 - What's written through a descriptor that was opened before a save and is used after it, as by
   `cat >> mia.txt`. It goes to the old version, and the game doesn't notice.
@@ -153,11 +154,12 @@ belief's words is only tested. Without `--topics`, all fourteen topics count as 
 - **Standing.** From a record's lines, each topic's standing is worked out as defined above. So none
   is learned without both answers right, in different games, after the last game that missed it.
   That a report prints this standing is only tested.
-- **New topics.** When no chosen topic is suspected, the puzzle is on one that this game hasn't
-  tested, while there is one, with the lowest standing first. If just one true answer could make
-  that topic learned, the puzzle has that answer. The proof relies on the tutor's own code for three
-  things, which are only tested: which topics this game has tested, the order of the standings
-  (shaky, unseen, passed, learned), and whether an answer would make a topic learned.
+- **New topics.** When no chosen topic is suspected, and the last answer wasn't wrong, the puzzle is
+  on one that this game hasn't tested, while there is one, with the lowest standing first. If just
+  one true answer could make that topic learned, the puzzle has that answer. The proof relies on the
+  tutor's own code for three things, which are only tested: which topics this game has tested, the
+  order of the standings (shaky, unseen, passed, learned), and whether an answer would make a topic
+  learned.
 - **Practice.** When a puzzle is picked from fewer than fourteen topics, its true answer is fixed
   first, and the puzzle has it. That this is a fair draw is only tested.
 - **Saving.** With a record, each grade is saved once before it's shown, with the right verdict,
@@ -204,8 +206,7 @@ and has at most eight steps. The rules above for choosing puzzles rest on that c
   and that it's kept from a second game, but not by a killed one (test/records.py).
 - That an edit, a move or a removal of the record stays, and stops the game, at every point in a
   save (src/meddling.tests), and just before the swap on a real disk (test/changes.py).
-- That a game without a record is as it was before there were records, on three long games, and
-  that one with a record and no `--topics` is as it was before that option, on two more.
+- That a seed keeps its game, on eight long games without `--topics`.
 - That the order of the chosen topics makes no difference, that naming all fourteen is the same as
   leaving the option out, and the error and exit code for an unknown name.
 - The wording of steps, replays and beliefs, and that wrapping a paragraph keeps its words. On 2,000

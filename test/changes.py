@@ -30,7 +30,8 @@ for number, (change, expected) in enumerate(CHANGES.items()):
     game = subprocess.Popen(
         ["strace", "-o", log, "-e", "trace=/^rename", "-e", "inject=/^rename:delay_enter=3s:when=1",
          os.environ["PROGRAM"], "--record", "mia.txt", "--seed", "1", "--puzzles", "1"],
-        cwd=folder, stdin=subprocess.PIPE, stdout=subprocess.PIPE, stderr=subprocess.PIPE, text=True)
+        cwd=folder, stdin=subprocess.PIPE, stdout=subprocess.PIPE, stderr=subprocess.PIPE,
+        text=True)
     game.stdin.write("y\n")
     game.stdin.flush()
 
