@@ -66,57 +66,47 @@ fn expect_refusal(arguments: Str, words: Str) {
   expect refusal.exit_code == 1 and refusal.stdout == "" and refusal.stderr.contains(words)
 }
 
+const all_topics = "stray-close,forgotten-child,unlink,first-close,any-close,inheritance,"
+  + "child-unlock,other-unlock,exit,flock-apart,fcntl-kinds,shared,nesting,upgrade"
+
+// A student's report, in which every topic but those in `rows` is unseen.
+fn report_with(rows: [Str], learned: Int = 0) -> Text {
+  lines = all_topics.split(',').map(topic => {
+    row = rows.first_where(each => each.starts_with("{topic} "))
+    "{row else "{topic.pad_end(17)}unseen     0 of 0"}\n"
+  })
+
+  "Topic            Standing   Missed\n{lines.join("")}\n{learned} of 14 learned\n"
+}
+
 test "a student's report" with scenarios {
-  stdout = """
-    Topic            Standing   Missed
-    stray-close      learned    0 of 2
-    forgotten-child  shaky      1 of 3
-    unlink           passed     0 of 2
-    first-close      shaky      1 of 3
-    any-close        learned    1 of 4
-    inheritance      unseen     0 of 0
-    child-unlock     unseen     0 of 0
-    other-unlock     unseen     0 of 0
-    exit             passed     0 of 2
-    flock-apart      unseen     0 of 0
-    fcntl-kinds      unseen     0 of 0
-    shared           shaky      1 of 4
-    nesting          suspected  1 of 3
-    upgrade          unseen     0 of 0
-
-    2 of 14 learned
-
-    """
+  rows = [
+    "stray-close      learned    0 of 2",
+    "forgotten-child  shaky      1 of 3",
+    "unlink           passed     0 of 2",
+    "first-close      shaky      1 of 3",
+    "any-close        learned    1 of 4",
+    "exit             passed     0 of 2",
+    "shared           shaky      1 of 4",
+    "nesting          suspected  1 of 3",
+  ]
 
   with_records([("mia.txt", mia)], () => {
-    expect run_command("report mia.txt") == CommandResult { stdout }
+    expect run_command("report mia.txt") == CommandResult { stdout: report_with(rows, learned: 2) }
   })
 }
 
 test "the report on an empty record" with scenarios {
-  stdout = """
-    Topic            Standing   Missed
-    stray-close      unseen     0 of 0
-    forgotten-child  unseen     0 of 0
-    unlink           unseen     0 of 0
-    first-close      unseen     0 of 0
-    any-close        unseen     0 of 0
-    inheritance      unseen     0 of 0
-    child-unlock     unseen     0 of 0
-    other-unlock     unseen     0 of 0
-    exit             unseen     0 of 0
-    flock-apart      unseen     0 of 0
-    fcntl-kinds      unseen     0 of 0
-    shared           unseen     0 of 0
-    nesting          unseen     0 of 0
-    upgrade          unseen     0 of 0
-
-    0 of 14 learned
-
-    """
-
   with_records([("new.txt", "")], () => {
-    expect run_command("report new.txt") == CommandResult { stdout }
+    expect run_command("report new.txt") == CommandResult { stdout: report_with([]) }
+  })
+}
+
+test "lines on flock-apart and upgrade count as they're written" with scenarios {
+  lines = "1 right y flock-apart\n1 right y upgrade\n2 right n flock-apart\n2 wrong n upgrade\n"
+  rows = ["flock-apart      learned    0 of 2", "upgrade          suspected  1 of 2"]
+  with_records([("mia.txt", lines)], () => {
+    expect run_command("report mia.txt") == CommandResult { stdout: report_with(rows, learned: 1) }
   })
 }
 
@@ -215,6 +205,15 @@ const introduction = """
 
   """
 
+const prompt = "Does the newcomer get in? [y/n/?/q] "
+const no_score = "\n=== You got 0 of 0 right ===\n"
+
+// All that a game prints before it reads its first answer.
+fn first_screen(seed: Int, puzzle: Str, puzzle_count: Int = 10) -> Text {
+  "Who Holds the Lock Now (seed {seed})\n\n{introduction}"
+    + "=== Puzzle 1 of {puzzle_count} ===\n\n{puzzle}\n\n{prompt}"
+}
+
 const short_record = """
   1 right y stray-close
   1 wrong n forgotten-child first-close
@@ -224,66 +223,43 @@ const short_record = """
 
   """
 
-const short_report = """
-  Topic            Standing   Missed
-  stray-close      passed     0 of 1
-  forgotten-child  shaky      1 of 2
-  unlink           learned    0 of 2
-  first-close      suspected  1 of 1
-  any-close        unseen     0 of 0
-  inheritance      unseen     0 of 0
-  child-unlock     unseen     0 of 0
-  other-unlock     unseen     0 of 0
-  exit             unseen     0 of 0
-  flock-apart      unseen     0 of 0
-  fcntl-kinds      unseen     0 of 0
-  shared           unseen     0 of 0
-  nesting          unseen     0 of 0
-  upgrade          unseen     0 of 0
-
-  1 of 14 learned
-
-  """
-
-const all_topics = "stray-close,forgotten-child,unlink,first-close,any-close,inheritance,"
-  + "child-unlock,other-unlock,exit,flock-apart,fcntl-kinds,shared,nesting,upgrade"
+const short_report = report_with(
+  [
+    "stray-close      passed     0 of 1",
+    "forgotten-child  shaky      1 of 2",
+    "unlink           learned    0 of 2",
+    "first-close      suspected  1 of 1",
+  ],
+  learned: 1,
+)
 
 test "naming all fourteen topics is the same as naming none" with scenarios {
   puzzle = """
-    === Puzzle 1 of 10 ===
-
       1. Ann opens app.lock                   fd1 = open("app.lock")
       2. Ann tries a shared whole-file lock   flock(fd1, LOCK_SH | LOCK_NB)
       3. Ann forks a child, Cal               fork()
       4. Ann exits                            exit(0)
       Then a newcomer opens app.lock          fd = open("app.lock")
       and tries an exclusive whole-file lock  flock(fd, LOCK_EX | LOCK_NB)
-
-    Does the newcomer get in? [y/n/?/q] 
-    === You got 0 of 0 right ===
-
     """
 
   with_records([], () => {
     expect run_command(each("--topics {all_topics} --seed 3", "--seed 3"), input: "q\n")
-      == CommandResult { stdout: "Who Holds the Lock Now (seed 3)\n\n{introduction}{puzzle}" }
+      == CommandResult { stdout: first_screen(3, puzzle) + no_score }
   })
 }
 
 test "so is naming them backward, with a repeat, for a game with a record" with scenarios {
   puzzle = """
-    === Puzzle 1 of 10 ===
-
       1. Ann opens app.lock                   fd1 = open("app.lock")
       2. Ann forks a child, Cal               fork()
       3. Ann tries a shared whole-file lock   flock(fd1, LOCK_SH | LOCK_NB)
       4. Ann exits                            exit(0)
       Then a newcomer opens app.lock          fd = open("app.lock")
       and tries an exclusive whole-file lock  flock(fd, LOCK_EX | LOCK_NB)
+    """
 
-    Does the newcomer get in? [y/n/?/q] 
-    === You got 0 of 0 right ===
-
+  review = """
     Rules that are worth another look:
       - Closing releases a whole-file or open-file lock only once every duplicated
         or inherited copy of its descriptor has been closed too.
@@ -291,7 +267,7 @@ test "so is naming them backward, with a repeat, for a game with a record" with 
 
     """
 
-  stdout = "Who Holds the Lock Now (seed 8)\n\n{introduction}{puzzle}{short_report}"
+  stdout = "{first_screen(8, puzzle)}{no_score}\n{review}{short_report}"
   backward = all_topics.split(',').list().reversed().join(",")
   with_records([("mia.txt", short_record)], () => {
     option = each("--topics {backward},exit", "")
@@ -334,48 +310,25 @@ test "an unknown or empty topic is named, with all the real ones, and no record 
   })
 }
 
-// Every topic but those in `rows` is unseen.
-fn report_with(rows: [Str], learned: Int = 0) -> Text {
-  lines = all_topics.split(',').map(topic => {
-    row = rows.first_where(each => each.starts_with("{topic} "))
-    "{row else "{topic.pad_end(17)}unseen     0 of 0"}\n"
-  })
-
-  "Topic            Standing   Missed\n{lines.join("")}\n{learned} of 14 learned\n"
-}
-
-test "old lines on flock-apart and upgrade count as they're written" with scenarios {
-  lines = "1 right y flock-apart\n1 right y upgrade\n2 right n flock-apart\n2 wrong n upgrade\n"
-  rows = ["flock-apart      learned    0 of 2", "upgrade          suspected  1 of 2"]
-  with_records([("mia.txt", lines)], () => {
-    expect run_command("report mia.txt") == CommandResult { stdout: report_with(rows, learned: 1) }
-  })
-}
-
 test "a seed keeps its first puzzle" with scenarios {
   puzzle = """
-    === Puzzle 1 of 3 ===
-
       1. Ann opens app.lock                         fd1 = open("app.lock")
       2. Ann opens app.lock                         fd2 = open("app.lock")
       3. Ann tries an exclusive process-owned lock  fcntl(fd1, F_SETLK, F_WRLCK)
       4. Ann closes fd2                             close(fd2)
       Then a newcomer opens app.lock                fd = open("app.lock")
       and tries a shared process-owned lock         fcntl(fd, F_SETLK, F_RDLCK)
-
-    Does the newcomer get in? [y/n/?/q] 
-    === You got 0 of 0 right ===
-
     """
 
   with_records([], () => {
     expect run_command("--seed 5 --puzzles 3", input: "q\n")
-      == CommandResult { stdout: "Who Holds the Lock Now (seed 5)\n\n{introduction}{puzzle}" }
+      == CommandResult { stdout: first_screen(5, puzzle, puzzle_count: 3) + no_score }
   })
 }
 
-// Quits a game at its first puzzle. `rules` are the suspects, and `rows` are those of the report.
-fn expect_first_puzzle(
+// Quits a game at its first puzzle, which has to be the same with `topics` as without. `rules` are
+// the suspects, and `rows` are those of the report.
+fn expect_follow_up(
   record: Str,
   topics: Str,
   seed: Int,
@@ -383,9 +336,7 @@ fn expect_first_puzzle(
   rules: [Belief],
   rows: [Str],
 ) {
-  stdout = "Who Holds the Lock Now (seed {seed})\n\n{introduction}"
-    + "=== Puzzle 1 of 10 ===\n\n{puzzle}\n\nDoes the newcomer get in? [y/n/?/q] \n"
-    + "=== You got 0 of 0 right ===\n\nRules that are worth another look:\n"
+  stdout = "{first_screen(seed, puzzle)}{no_score}\nRules that are worth another look:\n"
     + rules.map(belief => wording.paragraph(belief.correction(), "  - ")).join("")
     + "\n{report_with(rows)}"
   with_records([("mia.txt", record)], () => {
@@ -407,7 +358,7 @@ test "a record's last miss is followed up, though its topic isn't chosen" with s
 
   rules: List<Belief> = [:guards_the_name]
   rows = ["unlink           suspected  1 of 1"]
-  expect_first_puzzle(record, "shared", 1, puzzle, rules, rows)
+  expect_follow_up(record, "shared", 1, puzzle, rules, rows)
 }
 
 test "the last miss comes before a chosen suspect" with scenarios {
@@ -428,7 +379,7 @@ test "the last miss comes before a chosen suspect" with scenarios {
     "exit             passed     0 of 1",
     "shared           suspected  1 of 1",
   ]
-  expect_first_puzzle(record, "shared,exit", 4, puzzle, rules, rows)
+  expect_follow_up(record, "shared,exit", 4, puzzle, rules, rows)
 }
 
 test "an older suspect that isn't chosen doesn't come before the last miss" with scenarios {
@@ -448,5 +399,5 @@ test "an older suspect that isn't chosen doesn't come before the last miss" with
     "shared           passed     0 of 1",
     "nesting          suspected  1 of 1",
   ]
-  expect_first_puzzle(record, "stray-close", 6, puzzle, rules, rows)
+  expect_follow_up(record, "stray-close", 6, puzzle, rules, rows)
 }
