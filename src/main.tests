@@ -140,12 +140,52 @@ test "a class's report" with scenarios {
   })
 }
 
+test "a record that's named twice in a report counts twice" with scenarios {
+  stdout = """
+    Topic            Suspected  Shaky  Unseen  Passed  Learned
+    shared           2          0      1       0       0
+    upgrade          0          1      2       0       0
+    stray-close      0          0      3       0       0
+    forgotten-child  0          0      3       0       0
+    unlink           0          0      3       0       0
+    first-close      0          0      3       0       0
+    any-close        0          0      3       0       0
+    inheritance      0          0      3       0       0
+    child-unlock     0          0      3       0       0
+    other-unlock     0          0      3       0       0
+    exit             0          0      1       0       2
+    flock-apart      0          0      3       0       0
+    fcntl-kinds      0          0      3       0       0
+    nesting          0          0      3       0       0
+
+    mia.txt: 1 of 14 learned, 1 suspected
+    raj.txt: 0 of 14 learned, 0 suspected
+    mia.txt: 1 of 14 learned, 1 suspected
+
+    """
+
+  records = [
+    ("mia.txt", "007 right y exit shared\n08 right n exit\n8 wrong y shared"),
+    ("raj.txt", "1 wrong n upgrade\n2 right n upgrade\n"),
+  ]
+
+  with_records(records, () => {
+    expect run_command("report mia.txt raj.txt mia.txt") == CommandResult { stdout }
+  })
+}
+
 test "a report names the first bad line, and prints nothing else" with scenarios {
   falling = "2 right y exit\n2 right y shared\n1 right n exit\n3 maybe y exit\n"
   unordered = "1 right y stray-close\n1 wrong n any-close first-close\n"
   with_records([("ana.txt", ana), ("raj.txt", falling), ("bo.txt", unordered)], () => {
     expect_refusal("report ana.txt raj.txt", "raj.txt:3")
     expect_refusal("report bo.txt", "bo.txt:2")
+  })
+}
+
+test "a report refuses a line that ends with a CR" with scenarios {
+  with_records([("mia.txt", "1 right y exit\r\n")], () => {
+    expect_refusal("report mia.txt", "mia.txt:1")
   })
 }
 
@@ -169,6 +209,12 @@ test "a game refuses a file that isn't a record" with scenarios {
     expect_refusal("--record notes.txt --puzzles 1 --seed 3", "notes.txt:1")
     expect_refusal("--record class", "class")
     expect_refusal("--record nowhere/mia.txt", "nowhere/mia.txt")
+  })
+}
+
+test "a game is refused if there's no number left for it" with scenarios {
+  with_records([("mia.txt", "1 right y exit\n9223372036854775807 right n exit\n")], () => {
+    expect_refusal("--record mia.txt --seed 1", "mia.txt:2")
   })
 }
 
@@ -310,7 +356,8 @@ test "an unknown or empty topic is named, with all the real ones, and no record 
   })
 }
 
-test "a seed keeps its first puzzle" with scenarios {
+test "a seed keeps its first puzzle, which is asked until it's answered or the student quits"
+    with scenarios {
   puzzle = """
       1. Ann opens app.lock                         fd1 = open("app.lock")
       2. Ann opens app.lock                         fd2 = open("app.lock")
@@ -320,9 +367,66 @@ test "a seed keeps its first puzzle" with scenarios {
       and tries a shared process-owned lock         fcntl(fd, F_SETLK, F_RDLCK)
     """
 
+  (input, asked_again) = each(
+    ("q\n", ""),
+    (
+      "maybe\n?\n QUIT \n",
+      "Type y or n, or ? for help, or q to stop.\n{prompt}\n{introduction}{prompt}",
+    ),
+  )
+
+  stdout = first_screen(5, puzzle, puzzle_count: 3) + asked_again + no_score
   with_records([], () => {
-    expect run_command("--seed 5 --puzzles 3", input: "q\n")
-      == CommandResult { stdout: first_screen(5, puzzle, puzzle_count: 3) + no_score }
+    expect run_command("--seed 5 --puzzles 3", input: input) == CommandResult { stdout }
+  })
+}
+
+test "a seed keeps its first puzzle on a chosen topic" with scenarios {
+  puzzle = """
+      1. Ann opens app.lock                     fd1 = open("app.lock")
+      2. Ann tries a shared process-owned lock  fcntl(fd1, F_SETLK, F_RDLCK)
+      Then a newcomer opens app.lock            fd = open("app.lock")
+      and tries a shared open-file lock         fcntl(fd, F_OFD_SETLK, F_RDLCK)
+    """
+
+  with_records([], () => {
+    expect run_command("--topics shared --seed 1", input: "q\n")
+      == CommandResult { stdout: first_screen(1, puzzle) + no_score }
+  })
+}
+
+test "if topics are chosen twice, the last choice counts" with scenarios {
+  puzzle = """
+      1. Ann opens app.lock                      fd1 = open("app.lock")
+      2. Ann tries a shared whole-file lock      flock(fd1, LOCK_SH | LOCK_NB)
+      3. Ann opens app.lock                      fd2 = open("app.lock")
+      4. Ann tries a shared whole-file lock      flock(fd2, LOCK_SH | LOCK_NB)
+      5. Ann tries an exclusive whole-file lock  flock(fd2, LOCK_EX | LOCK_NB)
+      6. Ann closes fd1                          close(fd1)
+      Then a newcomer opens app.lock             fd = open("app.lock")
+      and tries an exclusive whole-file lock     flock(fd, LOCK_EX | LOCK_NB)
+    """
+
+  with_records([], () => {
+    expect run_command("--topics exit --topics upgrade --seed 0", input: "")
+      == CommandResult { stdout: first_screen(0, puzzle) + no_score }
+  })
+}
+
+test "a puzzle on flock-apart doesn't have a holder block itself" with scenarios {
+  puzzle = """
+      1. Ann opens app.lock                      fd1 = open("app.lock")
+      2. Ann opens app.lock                      fd2 = open("app.lock")
+      3. Ann tries a shared open-file lock       fcntl(fd1, F_OFD_SETLK, F_RDLCK)
+      4. Ann tries an exclusive whole-file lock  flock(fd2, LOCK_EX | LOCK_NB)
+      Then a newcomer opens app.lock             fd = open("app.lock")
+      and tries a shared whole-file lock         flock(fd, LOCK_SH | LOCK_NB)
+    """
+
+  standings = report_with(["flock-apart      passed     0 of 1"])
+  with_records([("mia.txt", "1 right y flock-apart\n")], () => {
+    expect run_command("--topics flock-apart --record mia.txt --seed 0", input: "q\n")
+      == CommandResult { stdout: "{first_screen(0, puzzle)}{no_score}\n{standings}" }
   })
 }
 

@@ -12,4 +12,7 @@ done
 
 for pid in $pids; do wait "$pid"; done
 for seed in 1 2 3; do grep -q "agreed on 300 of 300 scenes" "report$seed"; done
+
+report=$("$PROGRAM" check --scenes 5 --seed 1)
+test "$report" = "The model and the real processes agreed on 5 of 5 scenes (seed 1)."
 rmdir scenes
