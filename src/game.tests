@@ -24,11 +24,16 @@ with Stdout = FakeStdout.new(), Fs, Disk, FileInfo, FileControl = FakeDisk.new()
 
 fn printed() -> Text { Stdout.out.utf8_lossy() }
 
+// Each character, such as y, n or q, is typed on a line of its own.
+fn typed(answers: Str) -> FakeStdin {
+  FakeStdin.new(answers.chars.map(answer => "{answer}\n").join(""))
+}
+
 // With this seed, the first puzzle is the stray close, where the newcomer gets in.
 const seed = 5
 
 test "a right answer is praised, and no belief is suggested"
-    with Stage = FakeStage {}, Stdin = FakeStdin.new("y\n") {
+    with Stage = FakeStage {}, Stdin = typed("y") {
   play(1, seed)
   expect printed().contains(wording.puzzle(Stage.scenes[0]))
   expect printed().contains("Right! The newcomer gets in.\n\nA process loses")
@@ -37,17 +42,12 @@ test "a right answer is praised, and no belief is suggested"
 }
 
 test "a wrong answer is explained, and the next puzzle is about the same belief"
-    with Stage = FakeStage {}, Stdin = FakeStdin.new("n\nn\n") {
+    with Stage = FakeStage {}, Stdin = typed("nn") {
   play(2, seed)
   expect printed()
     .contains("Not quite. The newcomer gets in.\n\nYou may believe that a process-owned")
   expect inventor.catches(Stage.scenes[1], :other_close_is_harmless)
   expect Stage.scenes[1] != Stage.scenes[0]
-}
-
-// Each answer is a y or an n.
-fn typed(answers: Str) -> FakeStdin {
-  FakeStdin.new(answers.chars.map(answer => "{answer}\n").join(""))
 }
 
 fn meaning(answer: u8) -> Outcome {
@@ -83,47 +83,38 @@ test "all through a game, a wrong answer is followed up, even past a puzzle that
 // With seed 3, these are all right.
 const right_answers = "nyyyynynyynyynyynyynnyynyyyynynnyyyyyyyn"
 
-// A digest may only change for a fix that calls for other puzzles or screens.
-test "without a record, a seed and its answers give the game that they always did" {
-  (old_seed, answers, digest) = each(
-    (1057, mixed_answers, "05ac7629beba54fa"),
-    (1, mixed_answers, "2cb3e91d32e9680a"),
-    (3, right_answers, "d42c65179a86d5a7"),
-  )
-
-  with Stage = FakeStage {}, Stdin = typed(answers) { play(answers.size, old_seed) }
-  expect codec.hex(sha256.sha256(Stdout.out)).first_bytes(16) == digest
-}
-
 const ends_right = "1 wrong y unlink exit\n1 right y unlink\n2 right y unlink shared\n"
 const ends_wrong = "1 right y upgrade\n2 wrong n nesting\n2 wrong n first-close any-close\n"
 
-test "with no choice of topics, a seed, record and answers give the game that they always did" {
+// What a digest covers, along with any record. The games with a digest of just their puzzles are
+// there for the inventor: each has a puzzle on flock-apart, which its search treats specially.
+type Pinned = screens | puzzles
+
+// A digest may only change for a fix that calls for other puzzles or screens.
+test "a seed, a record and the answers keep their game" {
   set_time_limit(120s)
-  (earlier, answers, digest) = each(
-    (ends_right, "yyyyyyyyyyyyyyyy", "ffa57b4410f0cb55"),
-    (ends_wrong, "nnnnyynnyynyynny", "ff768af0fc1c6539"),
+  (game_seed, earlier, answers, pinned, digest) = each<(Int, Str?, Str, Pinned, Str)>(
+    (1057, none, mixed_answers, :screens, "05ac7629beba54fa"),
+    (1, none, mixed_answers, :screens, "2cb3e91d32e9680a"),
+    (3, none, right_answers, :screens, "d42c65179a86d5a7"),
+    (3, ends_right, "yyyyyyyyyyyyyyyy", :screens, "ffa57b4410f0cb55"),
+    (3, ends_wrong, "nnnnyynnyynyynny", :screens, "ff768af0fc1c6539"),
+    (1, "", "nyyyyyynnynnyy", :puzzles, "2fb79c8e661c1d03"),
+    (4, "", "ynyyyynyyynyyn", :puzzles, "f31c73f3a142adf4"),
+    (10, "", "nyynnnyyyyynny", :puzzles, "b689a329c21b4958"),
   )
 
-  io.save("mia", earlier)
-  with Stage = FakeStage {}, Stdin = typed(answers) { play(answers.size, 3, "mia") }
-  expect codec.hex(sha256.sha256(Stdout.out + io.read("mia"))).first_bytes(16) == digest
-}
-
-// The digests are of the puzzles and the record, from before flock-apart left any scene unanswered.
-// Each game has a puzzle on that topic, and in none does a holder block itself.
-test "a seed keeps its puzzles, if they're sound" {
-  (old_seed, answers, digest) = each(
-    (1, "nyyyyyynnynnyy", "2fb79c8e661c1d03"),
-    (4, "ynyyyynyyynyyn", "f31c73f3a142adf4"),
-    (10, "nyynnnyyyyynny", "b689a329c21b4958"),
-  )
-
+  if earlier is some(lines) { io.save("mia", lines) }
   with Stage = FakeStage {}, Stdin = typed(answers) {
-    play(answers.size, old_seed, "mia")
-    game = Stage.scenes.map(scene => wording.puzzle(scene)).join("") + io.read_text("mia")
-    expect game.contains("flock-apart")
-    expect codec.hex(sha256.sha256(game)).first_bytes(16) == digest
+    play(answers.size, game_seed, if earlier is none { none } else { "mia" })
+    shown = match pinned {
+      :screens => printed()
+      :puzzles => Stage.scenes.map(scene => wording.puzzle(scene)).join("")
+    }
+
+    saved = if earlier is none { "" } else { io.read_text("mia") }
+    expect codec.hex(sha256.sha256(shown + saved)).first_bytes(16) == digest
+    if pinned is :puzzles { expect saved.contains("flock-apart") }
   }
 }
 
@@ -162,14 +153,14 @@ test "all through a game, the beliefs on the screen are those that give the answ
 }
 
 test "a belief that's never cleared comes back in the summary"
-    with Stage = FakeStage {}, Stdin = FakeStdin.new("n\n") {
+    with Stage = FakeStage {}, Stdin = typed("n") {
   play(1, seed)
   expect printed()
     .contains("0 of 1 right ===\n\nRules that are worth another look:\n  - A process loses")
 }
 
 test "a puzzle that the processes disagree about counts for nothing"
-    with Stage = FakeStage { spoils: [1] }, Stdin = FakeStdin.new(each("y\n", "n\n")) {
+    with Stage = FakeStage { spoils: [1] }, Stdin = typed(each("y", "n")) {
   play(1, seed)
   expect printed().contains("This puzzle isn't graded")
   expect not ["Right!", "Not quite", "believe"].any(words => printed().contains(words))
@@ -177,7 +168,7 @@ test "a puzzle that the processes disagree about counts for nothing"
 }
 
 test "the replay shows what the processes did, even if the model expected something else"
-    with Stage = FakeStage { spoils: each([], [1]) }, Stdin = FakeStdin.new("y\n") {
+    with Stage = FakeStage { spoils: each([], [1]) }, Stdin = typed("y") {
   play(1, seed)
   holder = if Stage.spoils.is_empty() { "Ann: exclusive process-owned" } else { "nobody" }
   expect on_one_line(printed()).contains("3. Ann locks fd1 {holder} is kept out")
@@ -193,13 +184,13 @@ test "anything but an answer is asked again"
 }
 
 test "quitting or the end of input stops without acting the scene out"
-    with Stage = FakeStage {}, Stdin = FakeStdin.new(each("y\nq\ny\n", "y\n")) {
+    with Stage = FakeStage {}, Stdin = typed(each("yqy", "y")) {
   play(10, seed)
   expect Stage.scenes.size == 1
   expect printed().ends_with("=== You got 1 of 1 right ===\n")
 }
 
-test "no scene follows one that failed" with Stage = FakeStage {}, Stdin = FakeStdin.new("y\ny\n") {
+test "no scene follows one that failed" with Stage = FakeStage {}, Stdin = typed("yy") {
   Stage.perform.answer_next(each(:failed("no room"), :canceled, :timed_out, :malformed))
   expect play(2, seed) fails Mishap { .. }
   expect Stage.perform.calls.size == 1
