@@ -1,5 +1,5 @@
 // Each belief is tried on the textbook scene for it, with every kind of lock.
-import ./examples {
+import ./sample_scenes {
   ann, ben, cal, exclusive_lock, forgotten_child, locked_then, refused_upgrade, shared_lock,
   stray_close,
 }

@@ -1,4 +1,4 @@
-import ./examples { ann, cal, exclusive_lock, forgotten_child, locked_then, stray_close }
+import ./sample_scenes { ann, cal, exclusive_lock, forgotten_child, locked_then, stray_close }
 import ./scene { Holding }
 
 test "an answer is right if it's what the real processes did" {

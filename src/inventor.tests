@@ -1,4 +1,4 @@
-import ./examples {
+import ./sample_scenes {
   ann, ben, exclusive_lock, forgotten_child, locked_then, refused_upgrade, stray_close,
 }
 

@@ -1,6 +1,6 @@
 import random
 import ./believer { Believer, Reading }
-import ./examples {
+import ./sample_scenes {
   ann, ben, cal, exclusive_lock, forgotten_child, locked_then, refused_upgrade, shared_lock,
   stray_close,
 }

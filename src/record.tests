@@ -20,7 +20,7 @@ test "a game's number may have leading zeros" {
   expect parse("r", "{zeros}3 wrong n first-close any-close") == [example]
 }
 
-test "the topics have the ticket's names, in its order" {
+test "the topics have the names and the order that README.md gives" {
   expect Belief.all.map(belief => belief.topic).join(" ")
     == "stray-close forgotten-child unlink first-close any-close inheritance child-unlock "
       + "other-unlock exit flock-apart fcntl-kinds shared nesting upgrade"

@@ -31,7 +31,7 @@ test "nothing counts from the game of a miss, or from before it" {
   expect after("1 right y, 2 right n, 3 wrong n, 4 right n") == :shaky
 }
 
-// The ticket's words, with no care for speed.
+// The definitions of the standings in README.md, with no care for speed.
 fn plain_standing(marks: [Mark], topic: Belief) -> Standing {
   lines = marks.filter(mark => mark.topics.has(topic))
   if lines.is_empty() { return :unseen }
@@ -48,7 +48,7 @@ fn plain_standing(marks: [Mark], topic: Belief) -> Standing {
   if wrong.is_empty() { :passed } else { :shaky }
 }
 
-test "every record of up to four lines matches the ticket's words" {
+test "every record of up to four lines has the standing that README.md defines" {
   var marks = List<Mark>(), game = 1
   for _ in 0..each(0..=4) {
     game += each(0, 1)

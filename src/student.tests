@@ -1,4 +1,6 @@
-import ./examples { ann, exclusive_lock, forgotten_child, locked_then, shared_lock, stray_close }
+import ./sample_scenes {
+  ann, exclusive_lock, forgotten_child, locked_then, shared_lock, stray_close,
+}
 import ./grading
 import ./record
 import ./scene { Scene }

@@ -1,7 +1,7 @@
 import random
 import ./belief { Belief }
 import ./believer { Believer }
-import ./examples {
+import ./sample_scenes {
   ann, ben, exclusive_lock, forgotten_child, locked_then, refused_upgrade, shared_lock,
 }
 import ./improviser

@@ -1,4 +1,4 @@
-// Short ways to write scenes in tests, and the two scenes that the spec names.
+// Short ways to write scenes in tests, and the scenes that several of them use.
 import ./scene { Action, Kind, Lock, Scene, Step }
 
 pub fn ann(action: Action) -> Step { Step { role: :ann, action } }
