@@ -10,9 +10,10 @@ import ./student { Lesson }
 // Someone who holds `target` would answer wrongly.
 pub data Puzzle { scene: Scene, target: Belief }
 
-// What a scene is searched for: it has to catch `target`, and have `outcome` if there is one. A
-// rough search goes by `model.rough_outcome`.
-data Goal { target: Belief, outcome: Outcome? = none, is_rough: Bool = false }
+// What a scene is searched for: it has to catch `target`, and have `outcome` as its true answer if
+// there is one. With `accepts_unsettled`, it's enough to catch one reading of the belief's words,
+// where they have several.
+data Goal { target: Belief, outcome: Outcome? = none, accepts_unsettled: Bool = false }
 
 const draft_length = 12
 const max_length = 8
@@ -24,26 +25,37 @@ pub fn invent(edit rng: Rng, lesson: Lesson, seen: [Scene]) -> Puzzle {
   claim result.scene.steps.size <= 8
   claim if lesson.outcome is some(wanted) { model.predict(result.scene).outcome == wanted }
 
-  // Each seed has to keep its game, and an exact search would draw other numbers even on the way to
-  // a puzzle that's sound. So it's only made if the rough one finds a puzzle that isn't.
-  found = search(edit rng, lesson, seen, is_rough: true)
+  // A puzzle is only fair if its belief's words settle what the belief predicts. Flock-apart's
+  // don't where a holder would block itself, but the first search accepts such scenes all the same,
+  // since passing over them would draw other random numbers, and change the games that seeds give.
+  // Only if it ends on one is there a second search, which doesn't accept them.
+  goals = lesson.targets.map(target => Goal { target, outcome: lesson.outcome })
+  lenient_goals =
+    goals.map(goal => Goal { ..goal, accepts_unsettled: goal.target is :all_kinds_conflict })
+  found = search(edit rng, lenient_goals, lesson.distractions, seen)
   if catches(found.scene, found.target) { return found }
-  search(edit rng, lesson, seen, is_rough: false)
+  search(edit rng, goals, lesson.distractions, seen)
 }
 
-// Makes a few candidates, and returns the best.
-fn search(edit rng: Rng, lesson: Lesson, seen: [Scene], is_rough: Bool) -> Puzzle {
+// Makes a few candidates, each for one of the goals, and returns the best.
+fn search(edit rng: Rng, goals: [Goal], distractions: Size, seen: [Scene]) -> Puzzle {
+  claim result.scene.steps.size <= max_length
+  claim any goal in goals { goal.target == result.target and meets(result.scene, goal) }
+
   var candidates = List<Puzzle>()
   while candidates.size < candidate_count {
-    target = rng.choice(lesson.targets) else panic("a lesson has a target")
-    goal = Goal { target, outcome: lesson.outcome, is_rough }
-    scene = tidied(cut_down(edit rng, draft(edit rng, goal), goal, lesson.distractions))
+    invariant every puzzle in candidates {
+      any goal in goals { goal.target == puzzle.target and meets(puzzle.scene, goal) }
+    }
+
+    goal = rng.choice(goals) else panic("a lesson has a target")
+    scene = tidied(cut_down(edit rng, draft(edit rng, goal), goal, distractions))
     if scene.steps.size <= max_length and meets(scene, goal) {
-      candidates.push(Puzzle { scene, target })
+      candidates.push(Puzzle { scene, target: goal.target })
     }
   }
 
-  candidates.min_by(puzzle => flaws(puzzle.scene, lesson, seen, is_rough))
+  candidates.min_by(puzzle => flaws(puzzle.scene, goals, distractions, seen))
     else panic("there are candidates")
 }
 
@@ -54,14 +66,16 @@ pub fn catches(scene: Scene, belief: Belief) -> Bool {
 }
 
 fn meets(scene: Scene, goal: Goal) -> Bool {
-  believed = if goal.is_rough {
-    model.rough_outcome(scene, goal.target)
-  } else {
-    model.believed_outcome(scene, goal.target)
-  }
+  world = model.believed_world(scene.steps, goal.target)
+  if world.is_unsettled and not goal.accepts_unsettled { return false }
+  believed = world.outcome(scene.attempt)
 
-  // There are only two answers, so a wrong one that isn't the goal's makes the goal's the true one.
-  believed is not none and believed != goal.outcome and believed != model.predict(scene).outcome
+  // This is only for speed. A belief that gives the wanted answer can't be wrong in the wanted way,
+  // so there's no need to work out the true one.
+  if believed == goal.outcome { return false }
+
+  truth = model.predict(scene).outcome
+  believed != truth and (goal.outcome is none or truth == goal.outcome)
 }
 
 // What counts against a candidate, worst first. A scene that catches all of several suspected
@@ -69,13 +83,13 @@ fn meets(scene: Scene, goal: Goal) -> Bool {
 // story with other locks can be answered from memory.
 fn flaws(
   scene: Scene,
-  lesson: Lesson,
+  goals: [Goal],
+  distractions: Size,
   seen: [Scene],
-  is_rough: Bool,
 ) -> (Bool, Bool, Int, Bool, Int) {
-  catches_all = lesson.targets.all(target => meets(scene, Goal { target, is_rough }))
+  catches_all = goals.all(goal => meets(scene, goal))
   is_retold = seen.any(earlier => story(earlier) == story(scene))
-  unwanted_length = if lesson.distractions == 0 { scene.steps.size } else { 0 }
+  unwanted_length = if distractions == 0 { scene.steps.size } else { 0 }
   (seen.has(scene), catches_all, idle_steps(scene.steps), is_retold, unwanted_length)
 }
 

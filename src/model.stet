@@ -24,7 +24,8 @@ pub type World {
   used_descriptors: List<Descriptor> = [],
   forked: List<Role> = [],
   exited: List<Role> = [],
-  is_unsettled: Bool = false,  // Whether two people with the belief could disagree by now.
+  // Whether two people with the belief could disagree by now. The world then follows one of them.
+  pub readonly is_unsettled: Bool = false,
 }
 
 pub fn World.new(belief: Belief? = none) -> World { World { belief } }
@@ -44,19 +45,16 @@ pub fn predict(scene: Scene) -> Trace {
 // Returns the answer of someone who holds this belief, and is right about everything else. It's
 // none if the belief's words can be applied to the scene in more than one way.
 pub fn believed_outcome(scene: Scene, belief: Belief) -> Outcome? {
-  var world = World.new(belief)
-  for step in scene.steps { _ = world.apply(step) }
+  world = believed_world(scene.steps, belief)
   if world.is_unsettled { return none }
   world.outcome(scene.attempt)
 }
 
-// Like `believed_outcome`, except that flock-apart always answers, even if it has a holder block
-// itself. That's good enough to steer a search, but not to judge a student by.
-pub fn rough_outcome(scene: Scene, belief: Belief) -> Outcome? {
-  if belief is not :all_kinds_conflict { return believed_outcome(scene, belief) }
+// How things stand after the steps, to someone who holds this belief.
+pub fn believed_world(steps: [Step], belief: Belief) -> World {
   var world = World.new(belief)
-  for step in scene.steps { _ = world.apply(step) }
-  world.outcome(scene.attempt)
+  for step in steps { _ = world.apply(step) }
+  world
 }
 
 pub fn is_playable(steps: [Step]) -> Bool {
