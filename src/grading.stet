@@ -27,9 +27,9 @@ pub fn Grade.is_right(self) -> Bool { @answer == @observed.outcome }
 
 // Whether someone who held the belief would have got this puzzle wrong.
 pub fn Grade.tests(self, belief: Belief) -> Bool {
-  claim result == any wrong in Outcome.all {
-    wrong != model.predict(@scene).outcome and model.believed_outcome(@scene, belief) == wrong
-  }
+  claim result
+    == (model.believed_outcome(@scene, belief) is some(believed)
+      and believed != model.predict(@scene).outcome)
 
   model.believed_outcome(@scene, belief) is some(believed) and believed != @observed.outcome
 }
