@@ -134,7 +134,7 @@ pub fn play(puzzle_count: Int, seed: Int, record_path: Path? = none, chosen: Cho
   }
 
   // Every puzzle is invented for the lesson that was just picked, from all of the chosen topics and
-  // all of the grades so far. After such a miss, it's picked as if no topics had been chosen.
+  // all of the grades so far.
   claim before ask_about(next) {
     last inventor.invent returned puzzle and puzzle.scene == next
   }
@@ -144,8 +144,7 @@ pub fn play(puzzle_count: Int, seed: Int, record_path: Path? = none, chosen: Cho
   }
 
   claim before Student.next_lesson(student, _, among) {
-    identical(student.grades, grades_given())
-      and among == if student.has_unchosen_miss(chosen) { Belief.all } else { chosen }
+    identical(student.grades, grades_given()) and among == chosen
   }
 
   // With a record, each grade is saved once, before it's shown. Its line has this game's number.
@@ -185,7 +184,7 @@ pub fn play(puzzle_count: Int, seed: Int, record_path: Path? = none, chosen: Cho
       any belief in Belief.all { latest.is_explained_by(belief) }
     }
 
-    lesson = student.next_lesson(edit rng, student.topics_in_play(chosen))
+    lesson = student.next_lesson(edit rng, chosen)
     puzzle = inventor.invent(edit rng, lesson, asked)
     prove if student.grades.last() is some(latest) and not latest.is_right() {
       latest.is_explained_by(puzzle.target)

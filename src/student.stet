@@ -71,15 +71,11 @@ pub fn Student.suggestions(self, graded: Grade) -> List<Belief> {
 
 // The beliefs that the student fell for the last time that they were tested, likeliest first.
 pub fn Student.suspects(self) -> List<Belief> {
-  // Each predicts a wrong answer that the student gave.
-  claim every belief in result {
-    any mark in @marks { not mark.is_right and mark.tests(belief) }
-  }
-
   // A belief that explains a wrong answer is suspected until a later puzzle tests it.
   claim every belief in Belief.all {
     result.has(belief) == any at in 0..@marks.size {
-      @marks[at].misses(belief)
+      not @marks[at].is_right
+        and @marks[at].tests(belief)
         and every later in at + 1..@marks.size { not @marks[later].tests(belief) }
     }
   }
@@ -105,9 +101,66 @@ fn Student.evidence_for(self, belief: Belief) -> Int {
 
 fn Student.times_tested(self, belief: Belief) -> Size { @marks.count(mark => mark.tests(belief)) }
 
+// Follows up the latest wrong answer, or else an earlier one, or else tries something new. `chosen`
+// is the student's choice of topics.
+pub fn Student.next_lesson(self, edit rng: Rng, chosen: Choice) -> Lesson {
+  spec topics = @topics_in_play(chosen)
+  claim every target in result.targets { topics.has(target) }
+
+  // After a wrong answer, in this game or an earlier one, it's on beliefs that explain that answer.
+  claim if @marks.last() is some(latest) and any cause in Belief.all { latest.misses(cause) } {
+    every belief in result.targets { latest.tests(belief) }
+  }
+
+  // There's no new topic while one in play is suspected, and a follow-up has no distractions.
+  claim if @suspects_any(topics) {
+    result.distractions == 0 and every belief in result.targets { @suspects().has(belief) }
+  }
+
+  // Otherwise it's on a topic in play that this game hasn't tested, while there is one, and none
+  // of those has a lower standing.
+  claim if not @suspects_any(topics) {
+    every target in result.targets { @is_most_needed(target, topics) }
+  }
+
+  // Its puzzle has the one answer that could make it learned, if there's just one.
+  claim if not @suspects_any(topics) {
+    every target in result.targets {
+      if missing_answer(@marks, target, @game) is some(needed) { result.outcome == needed }
+    }
+  }
+
+  // With fewer than fourteen in play, the true answer isn't left to the search, which favors one.
+  claim if any topic in Belief.all { not topics.has(topic) } { result.outcome is not none }
+
+  // With all of them, it's left to the search unless a new topic needs one.
+  claim if result.outcome is not none and every topic in Belief.all { topics.has(topic) } {
+    not @suspects_any(topics)
+      and every target in result.targets { result.outcome == missing_answer(@marks, target, @game) }
+  }
+
+  // There's always something to ask about.
+  claim not result.targets.is_empty()
+
+  in_play = @topics_in_play(chosen)
+  suspects = @to_follow_up(in_play)
+  if suspects.first() is some(likeliest) {
+    targets = suspects.filter(belief => @evidence_for(belief) == @evidence_for(likeliest))
+    return Lesson { targets, distractions: 0, outcome: drawn_outcome(edit rng, in_play) }
+  }
+
+  target =
+    rng.choice(@least_tested(@most_needed(in_play))) else panic("some belief is the least tested")
+  Lesson {
+    targets: [target],
+    distractions: min(@streak() / 2, max_distractions),
+    outcome: missing_answer(@marks, target, @game) else drawn_outcome(edit rng, in_play),
+  }
+}
+
 // The topics to pick the next lesson from. A wrong answer is always followed up, so after one that
 // no chosen topic explains, they're all of the topics.
-pub fn Student.topics_in_play(self, chosen: Choice) -> Choice {
+fn Student.topics_in_play(self, chosen: Choice) -> Choice {
   claim result == if @has_unchosen_miss(chosen) { Belief.all } else { chosen }
 
   latest = @marks.last() else return chosen
@@ -120,113 +173,51 @@ pub spec fn Student.has_unchosen_miss(self, chosen: [Belief]) -> Bool {
     and every topic in latest.topics { not chosen.has(topic) }
 }
 
-// Among the chosen topics, follows up the latest wrong answer, or else an earlier one, or else
-// tries something new.
-pub fn Student.next_lesson(self, edit rng: Rng, chosen: Choice) -> Lesson {
-  claim every target in result.targets { chosen.has(target) }
-
-  // After a wrong answer that a chosen belief explains, the next lesson is on such a belief.
-  claim if @grades.last() is some(latest)
-      and any cause in chosen { latest.is_explained_by(cause) } {
-    not result.targets.is_empty()
-      and every belief in result.targets { latest.is_explained_by(belief) }
-  }
-
-  // That goes for an answer from an earlier game too.
-  claim if @marks.last() is some(latest) and any cause in chosen { latest.misses(cause) } {
-    not result.targets.is_empty() and every belief in result.targets { latest.tests(belief) }
-  }
-
-  // There's no new topic while a chosen one is suspected, and a follow-up has no distractions.
-  claim if @suspects_any(chosen) {
-    result.distractions == 0 and every belief in result.targets { @suspects().has(belief) }
-  }
-
-  // Otherwise it's on a chosen topic that this game hasn't tested, while there is one, and none of
-  // those has a lower standing.
-  claim if not @suspects_any(chosen) {
-    every target in result.targets { @is_most_needed(target, chosen) }
-  }
-
-  // Its puzzle has the one answer that could make it learned, if there's just one.
-  claim if not @suspects_any(chosen) {
-    every target in result.targets {
-      if missing_answer(@marks, target, @game) is some(needed) { result.outcome == needed }
-    }
-  }
-
-  // With fewer than fourteen topics, the true answer is never left to the search, which favors one.
-  claim if any topic in Belief.all { not chosen.has(topic) } { result.outcome is not none }
-
-  // With all of them, it's left to the search unless a new topic needs one.
-  claim if result.outcome is not none and every topic in Belief.all { chosen.has(topic) } {
-    not @suspects_any(chosen)
-      and every target in result.targets { result.outcome == missing_answer(@marks, target, @game) }
-  }
-
-  // There's always something to ask about.
-  claim not result.targets.is_empty()
-
-  suspects = @to_follow_up(chosen)
-  if suspects.first() is some(likeliest) {
-    targets = suspects.filter(belief => @evidence_for(belief) == @evidence_for(likeliest))
-    return Lesson { targets, distractions: 0, outcome: drawn_outcome(edit rng, chosen) }
-  }
-
-  target =
-    rng.choice(@least_tested(@most_needed(chosen))) else panic("some belief is the least tested")
-  Lesson {
-    targets: [target],
-    distractions: min(@streak() / 2, max_distractions),
-    outcome: missing_answer(@marks, target, @game) else drawn_outcome(edit rng, chosen),
-  }
-}
-
 // Most topics' puzzles would nearly always have the same true answer, so a game on only some topics
 // tosses a coin for it.
-fn drawn_outcome(edit rng: Rng, chosen: Choice) -> Outcome? {
-  if Belief.all.all(topic => chosen.has(topic)) { return none }
+fn drawn_outcome(edit rng: Rng, in_play: Choice) -> Outcome? {
+  if Belief.all.all(topic => in_play.has(topic)) { return none }
   if rng.chance(0.5) { Outcome.kept_out } else { Outcome.gets_in }
 }
 
-// The chosen topics that the latest answer missed, or else all of the chosen suspects, likeliest
+// The topics in play that the latest answer missed, or else all that are suspected, likeliest
 // first.
-fn Student.to_follow_up(self, chosen: Choice) -> List<Belief> {
-  claim result.is_empty() == not @suspects_any(chosen)
-  claim every topic in result { chosen.has(topic) and @suspects().has(topic) }
-  claim if @marks.last() is some(latest) and any cause in chosen { latest.misses(cause) } {
+fn Student.to_follow_up(self, in_play: Choice) -> List<Belief> {
+  claim result.is_empty() == not @suspects_any(in_play)
+  claim every topic in result { in_play.has(topic) and @suspects().has(topic) }
+  claim if @marks.last() is some(latest) and any cause in in_play { latest.misses(cause) } {
     not result.is_empty() and every topic in result { latest.tests(topic) }
   }
 
   if @marks.last() is some(latest) and not latest.is_right {
-    just_missed = latest.topics.filter(topic => chosen.has(topic))
+    just_missed = latest.topics.filter(topic => in_play.has(topic))
     if not just_missed.is_empty() { return @likeliest_first(just_missed) }
   }
 
-  @suspects().filter(topic => chosen.has(topic))
+  @suspects().filter(topic => in_play.has(topic))
 }
 
-spec fn Student.suspects_any(self, chosen: [Belief]) -> Bool {
-  any topic in chosen { @suspects().has(topic) }
+spec fn Student.suspects_any(self, in_play: [Belief]) -> Bool {
+  any topic in in_play { @suspects().has(topic) }
 }
 
-// The chosen topics with the lowest standing of those that this game hasn't tested, or else all the
-// chosen topics.
-fn Student.most_needed(self, chosen: Choice) -> List<Belief> {
-  claim every topic in result { chosen.has(topic) and @is_most_needed(topic, chosen) }
+// The topics in play with the lowest standing of those that this game hasn't tested, or else all of
+// them.
+fn Student.most_needed(self, in_play: Choice) -> List<Belief> {
+  claim every topic in result { in_play.has(topic) and @is_most_needed(topic, in_play) }
 
-  in_order = Belief.all.filter(topic => chosen.has(topic))
+  in_order = Belief.all.filter(topic => in_play.has(topic))
   untested = in_order.filter(topic => not @is_tested_in_this_game(topic))
   prove every topic: Belief {
-    untested.has(topic) == (chosen.has(topic) and not @is_tested_in_this_game(topic))
+    untested.has(topic) == (in_play.has(topic) and not @is_tested_in_this_game(topic))
   }
 
   lowest = untested.map(topic => Int(standing_of(@marks, topic))).min() else return in_order
   untested.filter(topic => Int(standing_of(@marks, topic)) == lowest)
 }
 
-spec fn Student.is_most_needed(self, topic: Belief, chosen: [Belief]) -> Bool {
-  every other in chosen {
+spec fn Student.is_most_needed(self, topic: Belief, in_play: [Belief]) -> Bool {
+  every other in in_play {
     if not @is_tested_in_this_game(other) {
       not @is_tested_in_this_game(topic)
         and Int(standing_of(@marks, topic)) <= Int(standing_of(@marks, other))

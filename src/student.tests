@@ -14,7 +14,7 @@ fn Student.answer(edit self, scene: Scene, answer: Outcome) -> List<Belief> {
 
 fn Student.lesson(self, chosen: Choice = Belief.all) -> Lesson {
   var rng = random.new(1)
-  @next_lesson(edit rng, @topics_in_play(chosen))
+  @next_lesson(edit rng, chosen)
 }
 
 const forgot_the_child: List<Belief> = [
@@ -122,7 +122,7 @@ fn Student.possible_topics(self, chosen: Choice = Belief.all) -> List<Text> {
   var targets = Set<Belief>()
   for seed in 0..100 {
     var rng = random.new(seed)
-    targets.extend(@next_lesson(edit rng, @topics_in_play(chosen)).targets)
+    targets.extend(@next_lesson(edit rng, chosen).targets)
   }
 
   Belief.all.filter(belief => targets.has(belief)).map(belief => belief.topic)
@@ -227,7 +227,7 @@ fn Student.times_drawn(self, chosen: Choice, outcome: Outcome) -> Int {
   var count = 0
   for seed in 0..1000 {
     var rng = random.new(seed)
-    if @next_lesson(edit rng, @topics_in_play(chosen)).outcome == outcome { count += 1 }
+    if @next_lesson(edit rng, chosen).outcome == outcome { count += 1 }
   }
 
   count
