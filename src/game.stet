@@ -12,28 +12,7 @@ import ./scene { Outcome, Scene }
 import ./model
 import ./stage { Stage }
 import ./student { Student }
-import ./wording { paragraph }
-
-const help = """
-  Each puzzle is a short scene about one file, which is locked in three ways:
-
-    whole-file     flock(2)
-    process-owned  fcntl(2) with F_SETLK, the classic POSIX lock
-    open-file      fcntl(2) with F_OFD_SETLK
-
-  Every lock covers the whole file, and no call waits: a lock is granted or
-  refused at once. Every open is for reading and writing, and creates the file if
-  it's missing. Ann and Ben are unrelated processes, and so is the newcomer. A
-  process keeps running unless it's seen to exit.
-
-  Answer y if the newcomer gets its lock, or n if it's kept out. Type q to stop.
-
-  """
-
-const disagreement = """
-  This puzzle isn't graded, because the real processes didn't do what the tutor's model expected.
-  That can happen if the temporary folder isn't on a local disk. Try setting TMPDIR to one that is.
-  """
+import ./wording
 
 // The same seed, record, topics and answers give the same puzzles.
 pub fn play(puzzle_count: Int, seed: Int, record_path: Path? = none, chosen: Choice = Belief.all) {
@@ -64,45 +43,31 @@ pub fn play(puzzle_count: Int, seed: Int, record_path: Path? = none, chosen: Cho
       and printed == ['\n'] + text.bytes + ['\n']
   }
 
-  // The beliefs that are shown all predict the answer that they're shown for.
-  claim before feedback(graded, suggested, _) {
-    every belief in suggested {
-      model.believed_outcome(graded.scene, belief) == graded.answer
-    }
-  }
-
-  // Each grade is put on the screen, with just the beliefs that were picked for it, in their order.
+  // Each grade is put on the screen, for the student who has all of the grades so far.
   claim if succeeds {
-    after grading.grade returned some(graded) { feedback(graded) called }
+    after grading.grade returned some(graded) { show_grade(_, graded) called }
   }
 
-  claim before feedback(graded, _, target) {
-    grades_given().last() == graded and graded.tests(target)
+  claim before show_grade(student, graded, target) {
+    identical(student.grades, grades_given())
+      and grades_given().last() == graded
+      and graded.tests(target)
   }
-
-  claim before Student.suggestions(student, _) { identical(student.grades, grades_given()) }
-  claim before feedback(graded, suggested, _) {
-    last Student.suggestions(_, asked_about) returned picked
-      and asked_about == graded
-      and picked == suggested
-  }
-
-  claim after feedback returned text { io.write_stdout(text) called }
 
   // Every answer goes on to be graded, and the game ends by printing a summary of all the grades.
   claim before ask_about(_) { grading.grade.calls.size == ask_about.calls.size }
-  claim before summary(_, _) {
+  claim before show_summary(_, _) {
     if last ask_about returned some(_) { grading.grade.calls.size == ask_about.calls.size }
   }
 
-  claim before summary(student, _) { identical(student.grades, grades_given()) }
-  claim if succeeds {
-    last summary returned text and last io.write_stdout(text) returned _
-  }
+  claim before show_summary(student, _) { identical(student.grades, grades_given()) }
+  claim if succeeds { show_summary returned _ }
 
   // Nothing else puts a belief into words.
-  claim never uses Belief.statement except [feedback]
-  claim never uses Belief.correction except [feedback, summary]
+  claim never uses Belief.statement except [wording.feedback]
+  claim never uses Belief.correction except [wording.feedback, wording.summary]
+  claim never uses wording.feedback except [show_grade]
+  claim never uses wording.summary except [show_summary]
 
   // After a wrong answer, the next puzzle catches a belief that predicts that answer.
   claim before ask_about(next) {
@@ -148,7 +113,7 @@ pub fn play(puzzle_count: Int, seed: Int, record_path: Path? = none, chosen: Cho
   }
 
   // With a record, each grade is saved once, before it's shown. Its line has this game's number.
-  claim before feedback(_, _, _) {
+  claim before show_grade(_, _, _) {
     if record_path is not none {
       RecordFile.add.calls.size == grades_given().size and last RecordFile.add returned _
     }
@@ -172,7 +137,7 @@ pub fn play(puzzle_count: Int, seed: Int, record_path: Path? = none, chosen: Cho
 
   var (student, kept) = enroll(record_path)
   var rng = random.new(seed), asked = List<Scene>()
-  io.write_stdout("Who Holds the Lock Now (seed {seed})\n\n{help}")
+  io.write_stdout("Who Holds the Lock Now (seed {seed})\n\n{wording.help}")
 
   for number in 1..=puzzle_count {
     invariant grading.grade.calls.size == ask_about.calls.size
@@ -204,13 +169,13 @@ pub fn play(puzzle_count: Int, seed: Int, record_path: Path? = none, chosen: Cho
       some(graded) => {
         if edit kept is some(file) { file.add(graded.mark(student.game)) }
         student.record(graded)
-        io.write_stdout(feedback(graded, student.suggestions(graded), puzzle.target))
+        show_grade(student, graded, puzzle.target)
       }
-      none => io.write_stdout(paragraph(disagreement))
+      none => io.write_stdout(wording.paragraph(wording.disagreement))
     }
   }
 
-  io.write_stdout(summary(student, asked.size - student.grades.size))
+  show_summary(student, asked.size - student.grades.size)
   if kept is not none { io.write_stdout("\n{report.of_student(student.marks)}") }
 }
 
@@ -247,92 +212,48 @@ fn ask_about(scene: Scene) -> Outcome? {
       "y" | "yes" => return :gets_in
       "n" | "no" => return :kept_out
       "q" | "quit" => return none
-      "?" | "help" => io.write_stdout("\n{help}\n")
+      "?" | "help" => io.write_stdout("\n{wording.help}\n")
       else => io.write_stdout("Type y or n, or ? for help, or q to stop.\n")
     }
   }
 }
 
-// A right answer gets only the true rule that the puzzle was about, and no talk of beliefs.
-fn feedback(graded: Grade, suggestions: [Belief], target: Belief) -> Text {
-  claim if graded.answer == graded.observed.outcome {
-    result.bytes
-      == "Right! The newcomer {wording.outcome(graded.answer)}.\n\n".bytes
-        + paragraph(target.correction()).bytes
-  }
-
-  // The first belief is named with its own correction, and the rest are listed. No other appears.
-  claim if graded.answer != graded.observed.outcome {
-    result.bytes
-      == "Not quite. The newcomer {wording.outcome(graded.observed.outcome)}.\n".bytes
-        + naming(suggestions)
-  }
-
-  fact = "The newcomer {wording.outcome(graded.observed.outcome)}."
-  if graded.is_right() { return "Right! {fact}\n\n{paragraph(target.correction())}" }
-
-  var text = "Not quite. {fact}\n"
-  for rank, belief in suggestions {
-    invariant text.bytes == "Not quite. {fact}\n".bytes + naming(suggestions[..rank])
-
-    if rank == 0 {
-      text.add("\n{paragraph("You may believe that {belief.statement()}.")}")
-      text.add(paragraph(belief.correction(), "In fact: "))
-    } else {
-      if rank == 1 {
-        text.add("\nYou'd give the same answer if you thought, wrongly, that:\n")
-      }
-
-      text.add(paragraph("{belief.statement()}.", "  - "))
+fn show_grade(student: Student, graded: Grade, target: Belief) {
+  // The beliefs that are shown all predict the answer that they're shown for.
+  claim before wording.feedback(_, _, suggested, _) {
+    every belief in suggested {
+      model.believed_outcome(graded.scene, belief) == graded.answer
     }
   }
 
-  text
-}
-
-// What the screen should say of the beliefs that explain a wrong answer.
-spec fn naming(beliefs: [Belief]) -> [u8] {
-  first = beliefs.first() else return []
-  named = "\n".bytes
-    + paragraph("You may believe that {first.statement()}.").bytes
-    + paragraph(first.correction(), "In fact: ").bytes
-  if beliefs.size == 1 { return named }
-  named
-    + "\nYou'd give the same answer if you thought, wrongly, that:\n".bytes
-    + beliefs[1..].flat_map(other => paragraph("{other.statement()}.", "  - ").bytes)
-}
-
-fn summary(student: Student, ungraded: Int) -> Text {
-  // It has the score, and the true rule for each belief that's still suspected, and for no other.
-  claim result.bytes
-    == "\n=== You got {student.score()} of {student.grades.size} right ===\n".bytes
-      + (if ungraded > 0 {
-        "\n{ungraded.with_noun("puzzle", "puzzles")} couldn't be graded.\n".bytes
-      } else {
-        []
-      })
-      + reviewing(student.suspects())
-
-  var text = "\n=== You got {student.score()} of {student.grades.size} right ===\n"
-  if ungraded > 0 {
-    text.add("\n{ungraded.with_noun("puzzle", "puzzles")} couldn't be graded.\n")
+  // The screen has this grade, with just the beliefs that were picked for it, in their order.
+  claim before wording.feedback(answer, truth, suggested, taught) {
+    answer == graded.answer
+      and truth == graded.observed.outcome
+      and suggested == student.suggestions(graded)
+      and taught == target
   }
 
-  text + review(student.suspects())
+  claim wording.feedback.calls.size == 1
+  claim after wording.feedback returned text { io.write_stdout(text) called }
+
+  suggestions = student.suggestions(graded)
+  io.write_stdout(wording.feedback(graded.answer, graded.observed.outcome, suggestions, target))
 }
 
-fn review(suspects: [Belief]) -> Text {
-  claim result.bytes == reviewing(suspects)
+fn show_summary(student: Student, ungraded: Int) {
+  claim before wording.summary(score, graded, not_graded, suspects) {
+    score == student.score()
+      and graded == student.grades.size
+      and not_graded == ungraded
+      and suspects == student.suspects()
+  }
 
-  if suspects.is_empty() { return "" }
-  var text = "\nRules that are worth another look:\n"
-  for belief in suspects { text.add(paragraph(belief.correction(), "  - ")) }
-  text
-}
+  claim if succeeds {
+    last wording.summary returned text and last io.write_stdout(text) returned _
+  }
 
-// What the summary should say of the beliefs that are still suspected.
-spec fn reviewing(beliefs: [Belief]) -> [u8] {
-  if beliefs.is_empty() { return [] }
-  "\nRules that are worth another look:\n".bytes
-    + beliefs.flat_map(belief => paragraph(belief.correction(), "  - ").bytes)
+  io.write_stdout(
+    wording.summary(student.score(), student.grades.size, ungraded, student.suspects())
+  )
 }

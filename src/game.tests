@@ -179,7 +179,7 @@ test "anything but an answer is asked again"
       Stdin = FakeStdin.new(concat(["\nmaybe\n", [255], "\n?\n YES \r\n"])) {
   play(1, seed)
   expect printed().count("Does the newcomer get in?") == 5
-  expect printed().count(help) == 2
+  expect printed().count(wording.help) == 2
   expect printed().contains("Right!")
 }
 

@@ -1,6 +1,8 @@
-// Puts scenes and performances into words, for a screen that's 80 columns wide.
+// Puts a game into words, for a screen that's 80 columns wide. It's given plain values and can't
+// reach the model, so a replay can only show what the real processes did.
 import unicode
 import unicode/wrapping
+import ./belief { Belief }
 import ./scene {
   Action, Descriptor, Frame, Holding, Kind, Lock, Mode, Outcome, Role, Scene, Step, file_name,
 }
@@ -10,6 +12,27 @@ const width = 78.0
 
 // A replay's other columns and its margins take up to 35 of the 80.
 const holders_width = 45
+
+pub const help = """
+  Each puzzle is a short scene about one file, which is locked in three ways:
+
+    whole-file     flock(2)
+    process-owned  fcntl(2) with F_SETLK, the classic POSIX lock
+    open-file      fcntl(2) with F_OFD_SETLK
+
+  Every lock covers the whole file, and no call waits: a lock is granted or
+  refused at once. Every open is for reading and writing, and creates the file if
+  it's missing. Ann and Ben are unrelated processes, and so is the newcomer. A
+  process keeps running unless it's seen to exit.
+
+  Answer y if the newcomer gets its lock, or n if it's kept out. Type q to stop.
+
+  """
+
+pub const disagreement = """
+  This puzzle isn't graded, because the real processes didn't do what the tutor's model expected.
+  That can happen if the temporary folder isn't on a local disk. Try setting TMPDIR to one that is.
+  """
 
 // Fills lines with the text, after `lead` on the first and as many spaces on the rest.
 pub fn paragraph(text: Str, lead: Str = "") -> Text {
@@ -46,7 +69,88 @@ pub fn replay(scene: Scene, performance: Performance) -> Text {
   "{paragraph("Real processes acted it out ({pids.join(", ")}):")}\n{columns(rows)}"
 }
 
-pub table outcome(found: Outcome) -> Str {
+// A right answer gets only the true rule that the puzzle was about, and no talk of beliefs.
+pub fn feedback(answer: Outcome, truth: Outcome, suggestions: [Belief], target: Belief) -> Text {
+  claim if answer == truth {
+    result.bytes
+      == "Right! The newcomer {outcome(answer)}.\n\n".bytes + paragraph(target.correction()).bytes
+  }
+
+  // The first belief is named with its own correction, and the rest are listed. No other appears.
+  claim if answer != truth {
+    result.bytes == "Not quite. The newcomer {outcome(truth)}.\n".bytes + naming(suggestions)
+  }
+
+  fact = "The newcomer {outcome(truth)}."
+  if answer == truth { return "Right! {fact}\n\n{paragraph(target.correction())}" }
+
+  var text = "Not quite. {fact}\n"
+  for rank, belief in suggestions {
+    invariant text.bytes == "Not quite. {fact}\n".bytes + naming(suggestions[..rank])
+
+    if rank == 0 {
+      text.add("\n{paragraph("You may believe that {belief.statement()}.")}")
+      text.add(paragraph(belief.correction(), "In fact: "))
+    } else {
+      if rank == 1 {
+        text.add("\nYou'd give the same answer if you thought, wrongly, that:\n")
+      }
+
+      text.add(paragraph("{belief.statement()}.", "  - "))
+    }
+  }
+
+  text
+}
+
+// What the screen should say of the beliefs that explain a wrong answer.
+spec fn naming(beliefs: [Belief]) -> [u8] {
+  first = beliefs.first() else return []
+  named = "\n".bytes
+    + paragraph("You may believe that {first.statement()}.").bytes
+    + paragraph(first.correction(), "In fact: ").bytes
+  if beliefs.size == 1 { return named }
+  named
+    + "\nYou'd give the same answer if you thought, wrongly, that:\n".bytes
+    + beliefs[1..].flat_map(other => paragraph("{other.statement()}.", "  - ").bytes)
+}
+
+pub fn summary(score: Int, graded: Int, ungraded: Int, suspects: [Belief]) -> Text {
+  // It has the score, and the true rule for each belief that's still suspected, and for no other.
+  claim result.bytes
+    == "\n=== You got {score} of {graded} right ===\n".bytes
+      + (if ungraded > 0 {
+        "\n{ungraded.with_noun("puzzle", "puzzles")} couldn't be graded.\n".bytes
+      } else {
+        []
+      })
+      + reviewing(suspects)
+
+  var text = "\n=== You got {score} of {graded} right ===\n"
+  if ungraded > 0 {
+    text.add("\n{ungraded.with_noun("puzzle", "puzzles")} couldn't be graded.\n")
+  }
+
+  text + review(suspects)
+}
+
+fn review(suspects: [Belief]) -> Text {
+  claim result.bytes == reviewing(suspects)
+
+  if suspects.is_empty() { return "" }
+  var text = "\nRules that are worth another look:\n"
+  for belief in suspects { text.add(paragraph(belief.correction(), "  - ")) }
+  text
+}
+
+// What the summary should say of the beliefs that are still suspected.
+spec fn reviewing(beliefs: [Belief]) -> [u8] {
+  if beliefs.is_empty() { return [] }
+  "\nRules that are worth another look:\n".bytes
+    + beliefs.flat_map(belief => paragraph(belief.correction(), "  - ").bytes)
+}
+
+table outcome(found: Outcome) -> Str {
   :gets_in  => "gets in"
   :kept_out => "is kept out"
 }

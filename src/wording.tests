@@ -1,5 +1,4 @@
 import random
-import ./belief { Belief }
 import ./believer { Believer }
 import ./sample_scenes {
   ann, ben, exclusive_lock, forgotten_child, locked_then, refused_upgrade, shared_lock,
