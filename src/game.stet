@@ -1,11 +1,11 @@
 // The game itself: show a puzzle, take a prediction, act the scene out, and teach from the result.
 import io
-import random
+import random { Rng }
 import system
 import ./belief { Belief }
 import ./choice { Choice }
 import ./grading { Grade }
-import ./inventor
+import ./inventor { Puzzle }
 import ./record_file { RecordFile }
 import ./report
 import ./scene { Outcome, Scene }
@@ -14,116 +14,43 @@ import ./stage { Stage }
 import ./student { Student }
 import ./wording
 
+// All that lasts from one turn to the next.
+type Game {
+  chosen: Choice,
+  student: Student,
+  record: RecordFile?,
+  rng: Rng,
+  asked: List<Scene> = [],
+}
+  claim if @record is some(file) { file.game == @student.game }
+
+  // Every puzzle catches some belief, so every wrong answer has one that explains it.
+  claim if @student.grades.last() is some(latest) and not latest.is_right() {
+    any belief in Belief.all { latest.is_explained_by(belief) }
+  }
+
 // The same seed, record, topics and answers give the same puzzles.
 pub fn play(puzzle_count: Int, seed: Int, record_path: Path? = none, chosen: Choice = Belief.all) {
-  // What's graded is the scene that was asked about, the answer that was given, and what the stage
-  // reported of that same scene.
-  claim before grading.grade(scene, given, _) {
-    last ask_about(shown) returned typed and shown == scene and typed == given
-  }
-
-  claim before grading.grade(scene, _, observed) {
-    last Stage.perform(acted) returned :performed(reported)
-      and acted == scene
-      and reported.trace == observed
-  }
-
-  // Before a puzzle is graded, its replay is on the screen, and that's of what the stage reported.
-  claim before wording.replay(scene, shown) {
-    last Stage.perform(acted) returned :performed(reported)
-      and acted == scene
-      and reported.trace == shown.trace
-  }
-
-  claim before grading.grade(scene, _, observed) {
-    last wording.replay(replayed, shown) returned text
-      and replayed == scene
-      and shown.trace == observed
-      and last io.write_stdout(printed) returned _
-      and printed == ['\n'] + text.bytes + ['\n']
-  }
-
-  // Each grade is put on the screen, for the student who has all of the grades so far.
-  claim if succeeds {
-    after grading.grade returned some(graded) { show_grade(_, graded) called }
-  }
-
-  claim before show_grade(student, graded, target) {
-    identical(student.grades, grades_given())
-      and grades_given().last() == graded
-      and graded.tests(target)
-  }
-
-  // Every answer goes on to be graded, and the game ends by printing a summary of all the grades.
-  claim before ask_about(_) { grading.grade.calls.size == ask_about.calls.size }
-  claim before show_summary(_, _) {
-    if last ask_about returned some(_) { grading.grade.calls.size == ask_about.calls.size }
-  }
-
-  claim before show_summary(student, _) { identical(student.grades, grades_given()) }
-  claim if succeeds { show_summary returned _ }
+  // Each of these is only done in one place, so the claims there hold for the whole game.
+  claim never uses ask_about except [Game.take_turn]
+  claim never uses act_out_and_grade except [Game.take_turn]
+  claim never uses Game.remember except [Game.take_turn]
+  claim never uses show_grade except [Game.take_turn]
+  claim never uses wording.replay except [act_out_and_grade]
+  claim never uses grading.grade except [act_out_and_grade]
+  claim never uses RecordFile.add except [Game.remember]
+  claim never uses wording.feedback except [show_grade]
+  claim never uses wording.summary except [show_summary]
 
   // Nothing else puts a belief into words.
   claim never uses Belief.statement except [wording.feedback]
   claim never uses Belief.correction except [wording.feedback, wording.summary]
-  claim never uses wording.feedback except [show_grade]
-  claim never uses wording.summary except [show_summary]
 
-  // After a wrong answer, the next puzzle catches a belief that predicts that answer.
-  claim before ask_about(next) {
-    if grades_given().last() is some(latest) and latest.answer != latest.observed.outcome {
-      any belief in Belief.all {
-        model.believed_outcome(latest.scene, belief) == latest.answer
-          and model.believed_outcome(next, belief) is some(believed)
-          and believed != model.predict(next).outcome
-      }
-    }
-  }
-
-  // That goes for a record's last line too, whatever topics were chosen.
-  claim before ask_about(next) {
-    last Student.next_lesson(taught, _, _) returned _
-      and if taught.marks.last() is some(latest)
-          and any cause in Belief.all { latest.misses(cause) } {
-            any belief in latest.topics { inventor.catches(next, belief) }
-          }
-  }
-
-  // Every puzzle tests a chosen topic, unless it follows up a miss that none of them explains.
-  claim before ask_about(next) {
-    last Student.next_lesson(taught, _, _) returned _
-      and (taught.has_unchosen_miss(chosen) or any topic in chosen {
-        model.believed_outcome(next, topic) is some(believed)
-          and believed != model.predict(next).outcome
-      })
-  }
-
-  // Every puzzle is invented for the lesson that was just picked, from all of the chosen topics and
-  // all of the grades so far.
-  claim before ask_about(next) {
-    last inventor.invent returned puzzle and puzzle.scene == next
-  }
-
-  claim before inventor.invent(_, lesson, _) {
-    last Student.next_lesson returned picked and picked == lesson
-  }
-
-  claim before Student.next_lesson(student, _, among) {
-    identical(student.grades, grades_given()) and among == chosen
-  }
-
-  // With a record, each grade is saved once, before it's shown. Its line has this game's number.
-  claim before show_grade(_, _, _) {
-    if record_path is not none {
-      RecordFile.add.calls.size == grades_given().size and last RecordFile.add returned _
-    }
-  }
-
-  claim before RecordFile.add(file, mark) {
-    RecordFile.add.calls.size + 1 == grades_given().size
-      and last grading.grade returned some(graded)
-      and mark == graded.mark(file.game)
-      and not mark.topics.is_empty()
+  // Each turn goes by what the student asked for, and by all of the grades so far.
+  claim before Game.take_turn(game, _, _) {
+    game.chosen == chosen
+      and (game.record is none) == (record_path is none)
+      and identical(game.student.grades, grades_given())
   }
 
   claim if record_path is none {
@@ -135,48 +62,23 @@ pub fn play(puzzle_count: Int, seed: Int, record_path: Path? = none, chosen: Cho
     every Stage.perform(_) returned ending { ending is :performed(_) }
   }
 
-  var (student, kept) = enroll(record_path)
-  var rng = random.new(seed), asked = List<Scene>()
+  // The game ends with a summary of all the grades.
+  claim before show_summary(student, _) { identical(student.grades, grades_given()) }
+  claim if succeeds { show_summary returned _ }
+
+  (student, record) = enroll(record_path)
+  var game = Game { chosen, student, record, rng: random.new(seed) }
   io.write_stdout("Who Holds the Lock Now (seed {seed})\n\n{wording.help}")
 
   for number in 1..=puzzle_count {
-    invariant grading.grade.calls.size == ask_about.calls.size
-    invariant identical(student.grades, grades_given())
-    invariant (kept is none) == (record_path is none)
-    invariant if kept is some(file) { file.game == student.game }
-    invariant RecordFile.add.calls.size == if record_path is none { 0 } else { student.grades.size }
-    invariant if student.grades.last() is some(latest) and not latest.is_right() {
-      any belief in Belief.all { latest.is_explained_by(belief) }
-    }
+    invariant game.chosen == chosen and (game.record is none) == (record_path is none)
+    invariant identical(game.student.grades, grades_given())
 
-    lesson = student.next_lesson(edit rng, chosen)
-    puzzle = inventor.invent(edit rng, lesson, asked)
-    prove if student.grades.last() is some(latest) and not latest.is_right() {
-      latest.is_explained_by(puzzle.target)
-    }
-
-    prove if grades_given().last() is some(latest) and not latest.is_right() {
-      latest.is_explained_by(puzzle.target)
-    }
-
-    io.write_stdout("\n=== Puzzle {number} of {puzzle_count} ===\n\n")
-    answer = ask_about(puzzle.scene) else break
-    asked.push(puzzle.scene)
-
-    performance = stage.perform(puzzle.scene)
-    io.write_stdout("\n{wording.replay(puzzle.scene, performance)}\n")
-    match grading.grade(puzzle.scene, answer, performance.trace) {
-      some(graded) => {
-        if edit kept is some(file) { file.add(graded.mark(student.game)) }
-        student.record(graded)
-        show_grade(student, graded, puzzle.target)
-      }
-      none => io.write_stdout(wording.paragraph(wording.disagreement))
-    }
+    if game.take_turn(number, puzzle_count) is :quit { break }
   }
 
-  show_summary(student, asked.size - student.grades.size)
-  if kept is not none { io.write_stdout("\n{report.of_student(student.marks)}") }
+  show_summary(game.student, game.asked.size - game.student.grades.size)
+  if game.record is not none { io.write_stdout("\n{report.of_student(game.student.marks)}") }
 }
 
 // Returns the student as their record has them, if they have one.
@@ -192,9 +94,101 @@ fn enroll(record_path: Path?) -> (Student, RecordFile?) {
   (Student.new(file.game, earlier), file)
 }
 
-// Every grade that this game has given so far, in order.
+// Every grade that has been given so far, in order.
 spec fn grades_given() -> [Grade] {
   grading.grade.calls.filter_map(call => call.result else none)
+}
+
+type TurnEnd = answered | quit
+
+fn Game.take_turn(edit self, number: Int, puzzle_count: Int) -> TurnEnd {
+  // One puzzle is asked, which was picked for the student as they stand. Any answer to it is
+  // graded.
+  claim before ask_about(scene) {
+    ask_about never called
+      and last Game.next_puzzle(game) returned puzzle
+      and puzzle.scene == scene
+      and identical(game.student, old @student)
+      and game.chosen == old @chosen
+  }
+
+  claim before grading.grade(scene, given, _) {
+    last ask_about(shown) returned typed and shown == scene and typed == given
+  }
+
+  claim if succeeds {
+    grading.grade.calls.size == if ask_about returned some(_) { 1 } else { 0 }
+  }
+
+  // A grade is remembered once, and then shown.
+  claim before Game.remember(game, graded) {
+    Game.remember never called
+      and grades_given() == [graded]
+      and (game.record is none) == (old @record is none)
+  }
+
+  claim before show_grade(student, graded, target) {
+    last Game.remember(_, graded) returned _
+      and identical(student.grades, old @student.grades + [graded])
+      and graded.tests(target)
+  }
+
+  claim if succeeds {
+    after grading.grade returned some(graded) { show_grade(_, graded) called }
+  }
+
+  puzzle = @next_puzzle()
+  io.write_stdout("\n=== Puzzle {number} of {puzzle_count} ===\n\n")
+  answer = ask_about(puzzle.scene) else return :quit
+  @asked.push(puzzle.scene)
+
+  match act_out_and_grade(puzzle.scene, answer) {
+    some(graded) => {
+      @remember(graded)
+      show_grade(@student, graded, puzzle.target)
+    }
+    none => io.write_stdout(wording.paragraph(wording.disagreement))
+  }
+
+  :answered
+}
+
+fn Game.next_puzzle(edit self) -> Puzzle {
+  claim identical(@student, old @student) and @chosen == old @chosen
+  claim gets_wrong(result.target, result.scene)
+
+  // It tests a chosen topic, unless it follows up a miss that none of them explains.
+  claim @chosen.has(result.target) or @student.has_unchosen_miss(@chosen)
+
+  // After a wrong answer, even on a record's last line, it tests one of that answer's topics.
+  claim if @student.marks.last() is some(latest)
+      and any cause in Belief.all { latest.misses(cause) } {
+    latest.tests(result.target)
+  }
+
+  // If that answer was in this game, the belief is also known to predict it, by the model itself.
+  claim if @student.grades.last() is some(latest) and latest.answer != latest.observed.outcome {
+    model.believed_outcome(latest.scene, result.target) == latest.answer
+  }
+
+  // It's invented for the lesson that's picked, so the claims on lessons are true of it.
+  claim before inventor.invent(_, lesson, _) {
+    last Student.next_lesson(taught, _, among) returned picked
+      and picked == lesson
+      and identical(taught, old @student)
+      and among == old @chosen
+  }
+
+  claim last inventor.invent returned puzzle and puzzle == result
+
+  lesson = @student.next_lesson(edit @rng, @chosen)
+  inventor.invent(edit @rng, lesson, @asked)
+}
+
+// Whether someone who held the belief would give the wrong answer.
+spec fn gets_wrong(belief: Belief, scene: Scene) -> Bool {
+  model.believed_outcome(scene, belief) is some(believed)
+    and believed != model.predict(scene).outcome
 }
 
 // Returns none if the student quits, or their input ends.
@@ -216,6 +210,50 @@ fn ask_about(scene: Scene) -> Outcome? {
       else => io.write_stdout("Type y or n, or ? for help, or q to stop.\n")
     }
   }
+}
+
+// Returns none if the real processes don't do what the model predicts.
+fn act_out_and_grade(scene: Scene, answer: Outcome) -> Grade? {
+  // What's replayed and graded is what the stage reported of that same scene.
+  claim before wording.replay(replayed, shown) {
+    last Stage.perform(acted) returned :performed(reported)
+      and acted == replayed
+      and reported.trace == shown.trace
+  }
+
+  claim before grading.grade(graded, _, observed) {
+    last Stage.perform(acted) returned :performed(reported)
+      and acted == graded
+      and reported.trace == observed
+  }
+
+  // Before a puzzle is graded, its replay is on the screen.
+  claim before grading.grade(graded, _, observed) {
+    last wording.replay(replayed, shown) returned text
+      and replayed == graded
+      and shown.trace == observed
+      and last io.write_stdout(printed) returned _
+      and printed == ['\n'] + text.bytes + ['\n']
+  }
+
+  performance = stage.perform(scene)
+  io.write_stdout("\n{wording.replay(scene, performance)}\n")
+  grading.grade(scene, answer, performance.trace)
+}
+
+// Adds the grade to the record, if there is one, and to what the tutor knows of the student.
+fn Game.remember(edit self, graded: Grade) {
+  proved require any belief in Belief.all { graded.tests(belief) }
+
+  // With a record, the grade is saved once. Its line has this game's number, and names a topic.
+  claim before RecordFile.add(file, mark) {
+    RecordFile.add never called and mark == graded.mark(file.game) and not mark.topics.is_empty()
+  }
+
+  claim if succeeds and old @record is not none { RecordFile.add returned _ }
+
+  if edit @record is some(file) { file.add(graded.mark(@student.game)) }
+  @student.record(graded)
 }
 
 fn show_grade(student: Student, graded: Grade, target: Belief) {
