@@ -1,10 +1,10 @@
 #!/usr/bin/env python3
 """A change to a record stays, even if it's made just as a save renames its draft on a real disk."""
-import os, shutil, subprocess, sys, time
+import os, shutil, subprocess, sys
+from harness import read, start, type_answers, wait_until, write
 
 if not shutil.which("strace"):
-    with open(os.environ["SKIP_FILE"], "w") as file:
-        file.write("it needs strace, to slow a save")
+    write(os.environ["SKIP_FILE"], "it needs strace, to slow a save")
     sys.exit()
 
 EARLIER = "1 right y exit\n"
@@ -15,31 +15,18 @@ CHANGES = {
     "rm mia.txt": {},
 }
 
-
-def read(path):
-    with open(path) as file:
-        return file.read()
-
-
 for number, (change, expected) in enumerate(CHANGES.items()):
     folder, log = f"class{number}", os.path.abspath(f"calls{number}")
     os.mkdir(folder)
-    for path, text in [(f"{folder}/mia.txt", EARLIER), (log, "")]:
-        with open(path, "w") as file:
-            file.write(text)
-    game = subprocess.Popen(
-        ["strace", "-o", log, "-e", "trace=/^rename", "-e", "inject=/^rename:delay_enter=3s:when=1",
-         os.environ["PROGRAM"], "--record", "mia.txt", "--seed", "1", "--puzzles", "1"],
-        cwd=folder, stdin=subprocess.PIPE, stdout=subprocess.PIPE, stderr=subprocess.PIPE,
-        text=True)
-    game.stdin.write("y\n")
-    game.stdin.flush()
+    write(f"{folder}/mia.txt", EARLIER)
+    write(log, "")
+    strace = ["strace", "-o", log, "-e", "trace=/^rename",
+              "-e", "inject=/^rename:delay_enter=3s:when=1"]
+    game = start("--record", "mia.txt", "--seed", "1", "--puzzles", "1", under=strace, cwd=folder)
+    type_answers(game, "y")
 
     # strace logs the call as it begins to hold it up.
-    deadline = time.monotonic() + 30
-    while "rename" not in read(log):
-        assert time.monotonic() < deadline
-        time.sleep(0.01)
+    wait_until(lambda: "rename" in read(log))
     subprocess.run(change, shell=True, cwd=folder, check=True)
 
     screen, errors = game.communicate(timeout=30)

@@ -1,9 +1,9 @@
 #!/usr/bin/env python3
 """A helper's locks are real ones, of the kind that was asked for, as another process sees them."""
-import fcntl, json, os, struct, subprocess
+import fcntl, json, struct
+from harness import start
 
-helper = subprocess.Popen([os.environ["PROGRAM"], "helper"], stdin=subprocess.PIPE,
-                          stdout=subprocess.PIPE, text=True)
+helper = start("helper", stderr=None)
 
 
 def ask(request):

@@ -1,10 +1,8 @@
 #!/usr/bin/env python3
 """Nothing survives a scene however it ends, and a scene that goes wrong is never graded."""
-import collections, contextlib, ctypes, glob, os, re, signal, subprocess, tempfile, time
-
-here = os.path.dirname(os.path.abspath(__file__))
-odd_flock = os.path.abspath("odd_flock.so")
-subprocess.run(["cc", "-shared", "-fPIC", "-o", odd_flock, f"{here}/odd_flock.c"], check=True)
+import ctypes, glob, os, re, signal, tempfile
+from harness import (
+    environment, is_at_prompt, living_children, next_screen, start, type_answers, wait_until)
 
 # Any helper that outlives its tutor becomes this script's child, where it can be found.
 PR_SET_CHILD_SUBREAPER = 36
@@ -16,23 +14,14 @@ class Tutor:
 
     def __init__(self, *arguments, oddity=None):
         self.folder = tempfile.mkdtemp(dir=os.getcwd())
-        env = dict(os.environ, TMPDIR=self.folder)
-        if oddity:
-            env.update(LD_PRELOAD=odd_flock, ODD_FLOCK=oddity)
-        self.process = subprocess.Popen(
-            [os.environ["PROGRAM"], *arguments], env=env, stdin=subprocess.PIPE,
-            stdout=subprocess.PIPE, stderr=subprocess.PIPE,
+        self.process = start(
+            *arguments, env=environment(self.folder, oddity),
             preexec_fn=lambda: [signal.signal(each, signal.SIG_DFL) for each in STOPS])
         Tutor.pids.add(self.process.pid)
 
     def helpers(self):
         """The living processes below this script, apart from the tutors and the others' helpers."""
-        children = collections.defaultdict(list)
-        for path in glob.glob("/proc/[0-9]*/stat"):
-            with contextlib.suppress(FileNotFoundError, ProcessLookupError), open(path, "rb") as file:
-                state, parent = file.read().rpartition(b")")[2].split()[:2]
-                if state != b"Z":
-                    children[int(parent)].append(int(path.split("/")[2]))
+        children = living_children()
         orphans = [pid for pid in children[os.getpid()] if pid not in Tutor.pids]
         found = orphans + children[self.process.pid]
         for pid in found:
@@ -44,26 +33,16 @@ class Tutor:
         assert os.listdir(self.folder) == []
 
     def await_prompt(self):
-        shown = b""
-        while not shown.endswith(b"[y/n/?/q] "):
-            more = os.read(self.process.stdout.fileno(), 65536)
-            assert more, shown
-            shown += more
+        screen = next_screen(self.process)
+        assert is_at_prompt(screen), screen
 
     def await_hang(self):
         wait_until(lambda: glob.glob(f"{self.folder}/*/hanging"))
         assert len(self.helpers()) >= 4
 
     def finish(self, answers=""):
-        output, errors = self.process.communicate(answers.encode(), timeout=50)
-        return self.process.returncode, output.decode(), errors.decode()
-
-
-def wait_until(condition):
-    deadline = time.monotonic() + 30
-    while not condition():
-        assert time.monotonic() < deadline
-        time.sleep(0.01)
+        output, errors = self.process.communicate(answers, timeout=50)
+        return self.process.returncode, output, errors
 
 
 STOPS = [signal.SIGINT, signal.SIGTERM, signal.SIGHUP]
@@ -78,7 +57,7 @@ tutor = Tutor("--puzzles", "30", "--seed", "1")
 for _ in range(30):
     tutor.await_prompt()
     tutor.expect_nothing_left()
-    os.write(tutor.process.stdin.fileno(), b"y\n")
+    type_answers(tutor.process, "y")
 assert tutor.finish()[0] == 0
 tutor.expect_nothing_left()
 
@@ -99,7 +78,7 @@ wait_until(lambda: tutor.helpers() == [])
 
 # Nor do its helpers keep its record from the next game, even while one is stuck.
 tutor = Tutor("--record", "mia", "--puzzles", "30", "--seed", "5", oddity="hang")
-os.write(tutor.process.stdin.fileno(), b"y\n" * 30)
+type_answers(tutor.process, "y" * 30)
 tutor.await_hang()
 tutor.process.kill()
 tutor.process.wait(30)

@@ -3,7 +3,8 @@
 
 So a perfect score shows that the puzzle on the screen is the one that's acted out and graded.
 """
-import fcntl, multiprocessing, os, re, select, signal, struct, subprocess
+import fcntl, multiprocessing, os, re, select, signal, struct
+from harness import is_at_prompt, next_screen, read, start, type_answers, write
 
 signal.signal(signal.SIGCHLD, signal.SIG_IGN)  # Nobody waits for the actors.
 
@@ -62,15 +63,10 @@ def newcomer_gets_in(puzzle):
 
 def play(seed, count, is_honest, options=()):
     """Returns the last screen. A student who isn't honest gives the wrong answer every time."""
-    command = [os.environ["PROGRAM"], f"--puzzles={count}", f"--seed={seed}", *options]
-    tutor = subprocess.Popen(command, stdin=subprocess.PIPE, stdout=subprocess.PIPE)
-    screen = ""
-    while more := os.read(tutor.stdout.fileno(), 65536):
-        screen += more.decode()
-        if screen.endswith("[y/n/?/q] "):
-            is_yes = newcomer_gets_in(screen.split("=== Puzzle")[1]) == is_honest
-            os.write(tutor.stdin.fileno(), b"y\n" if is_yes else b"n\n")
-            screen = ""
+    tutor = start(f"--puzzles={count}", f"--seed={seed}", *options, stderr=None)
+    while is_at_prompt(screen := next_screen(tutor)):
+        is_yes = newcomer_gets_in(screen.split("=== Puzzle")[1]) == is_honest
+        type_answers(tutor, "y" if is_yes else "n")
     return screen
 
 
@@ -85,8 +81,7 @@ assert reports[2].endswith("\n14 of 14 learned\n"), reports[2]
 
 
 def lines_of(record):
-    with open(record) as file:
-        return [line.split() for line in file]
+    return [line.split() for line in read(record).splitlines()]
 
 
 # A long game keeps to its topics, whether the student is always right or always wrong.
@@ -97,8 +92,7 @@ for record, topics, is_honest in [("raj", "exit", True), ("ana", "first-close,un
     assert all(set(topics.split(",")) & set(line[3:]) for line in lines_of(record))
 
 # Two short games are enough to learn two topics, though another is still suspected.
-with open("bo", "w") as file:
-    file.write("1 wrong n nesting\n1 right y shared\n")
+write("bo", "1 wrong n nesting\n1 right y shared\n")
 for seed in [9, 10]:
     report = play(seed, 2, is_honest=True, options=["--topics", "unlink,exit", "--record", "bo"])
 for topic, standing in [("unlink", "learned"), ("exit", "learned"), ("nesting", "suspected")]:

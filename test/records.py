@@ -1,31 +1,25 @@
 #!/usr/bin/env python3
 """A record on a real disk: shared by games, cut short, killed as it's saved, and very long."""
 import concurrent.futures, os, random, re, resource, subprocess, time
+from harness import read, start, type_answers, write
 
-PROGRAM = os.environ["PROGRAM"]
 EARLIER = "1 right y unlink\n4 wrong n shared\n"
 os.environ["TMPDIR"] = os.path.abspath("scenes")  # A killed game leaves its folder.
 os.mkdir("scenes")
 
 
-def start(record, puzzles, seed=1, **options):
-    return subprocess.Popen([PROGRAM, "--record", record, f"--puzzles={puzzles}", f"--seed={seed}"],
-                            stdin=subprocess.PIPE, stdout=subprocess.PIPE, stderr=subprocess.PIPE,
-                            text=True, **options)
+def start_game(record, puzzles, seed=1, **options):
+    return start("--record", record, f"--puzzles={puzzles}", f"--seed={seed}", **options)
 
 
 def run(*arguments):
-    return subprocess.run([PROGRAM, *arguments], input="", capture_output=True, text=True, timeout=60)
-
-
-def write(record, text):
-    with open(record, "w") as file:
-        file.write(text)
-
-
-def read(record):
-    with open(record) as file:
-        return file.read()
+    """Runs the program to its end, with no input."""
+    process = start(*arguments)
+    try:
+        output, errors = process.communicate(timeout=60)
+    finally:
+        process.kill()
+    return subprocess.CompletedProcess(arguments, process.returncode, output, errors)
 
 
 def grades_shown(screen):
@@ -42,10 +36,9 @@ def grades_added(record, earlier):
 write("busy", EARLIER)
 os.chmod("busy", 0o640)
 os.symlink("busy", "link")
-game = start("link", 41)
+game = start_game("link", 41)
 game.stdout.readline()
-game.stdin.write("y\n" * 40)
-game.stdin.flush()
+type_answers(game, "y" * 40)
 deadline = time.monotonic() + 120
 
 
@@ -64,7 +57,7 @@ assert grades_shown(game.stdout.read()) == grades_added("busy", EARLIER) and gam
 assert os.path.islink("link") and os.stat("busy").st_mode & 0o777 == 0o640
 
 # Of several games that start at once on a new record, just one plays.
-games = [start("new", 1) for _ in range(8)]
+games = [start_game("new", 1) for _ in range(8)]
 playing = [game for game in games if os.read(game.stdout.fileno(), 1)]
 assert len(playing) == 1
 for game in games:
@@ -76,7 +69,8 @@ assert len(grades_added("new", "")) == 1
 for room in [0, 1, 12, 30, 70]:
     write("full", EARLIER)
     limit = (len(EARLIER) + room,) * 2
-    game = start("full", 10, preexec_fn=lambda: resource.setrlimit(resource.RLIMIT_FSIZE, limit))
+    game = start_game("full", 10,
+                      preexec_fn=lambda: resource.setrlimit(resource.RLIMIT_FSIZE, limit))
     screen, errors = game.communicate("y\n" * 10, timeout=60)
     assert game.returncode == 1 and "full: couldn't save a grade" in errors, errors
     assert grades_shown(screen) == grades_added("full", EARLIER)
@@ -85,10 +79,9 @@ for room in [0, 1, 12, 30, 70]:
 write("killed", EARLIER + "4 right y exit\n" * 100_000)
 for seed in range(30):
     earlier = read("killed")
-    game = start("killed", 1000, seed)
+    game = start_game("killed", 1000, seed)
     assert os.read(game.stdout.fileno(), 1), game.stderr.read()
-    game.stdin.write("y\n" * 1000)
-    game.stdin.flush()
+    type_answers(game, "y" * 1000)
     time.sleep(random.uniform(0, 0.3))
     game.kill()
     game.wait()
@@ -100,6 +93,6 @@ for seed in range(30):
 long = "".join(f"{n // 10 + 1} right {'yn'[n % 2]} exit shared\n" for n in range(1_000_000))
 write("killed", long)
 assert "\nexit             learned    0 of 1000000\n" in run("report", "killed").stdout
-screen, _ = start("killed", 3).communicate("y\n" * 3, timeout=60)
+screen, _ = start_game("killed", 3).communicate("y\n" * 3, timeout=60)
 assert grades_shown(screen) == grades_added("killed", long) and len(grades_shown(screen)) == 3
 assert sorted(os.listdir()) == ["busy", "full", "killed", "link", "new", "scenes"]

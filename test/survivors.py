@@ -1,10 +1,7 @@
 #!/usr/bin/env python3
 """If killing a scene's process tree leaves a helper alive, the game goes no further."""
-import contextlib, ctypes, glob, os, signal, subprocess, tempfile, time
-
-here = os.path.dirname(os.path.abspath(__file__))
-odd_flock = os.path.abspath("odd_flock.so")
-subprocess.run(["cc", "-shared", "-fPIC", "-o", odd_flock, f"{here}/odd_flock.c"], check=True)
+import ctypes, glob, os, signal, tempfile
+from harness import environment, living_children, start, type_answers, wait_until
 
 PTRACE_SEIZE, PTRACE_O_TRACEEXIT = 0x4206, 0x40
 ptrace = ctypes.CDLL(None).ptrace
@@ -17,26 +14,19 @@ class Game:
     def __init__(self):
         self.folder = tempfile.mkdtemp(dir=os.getcwd())
         self.screen = tempfile.TemporaryFile("w+", dir=os.getcwd())
-        env = dict(os.environ, TMPDIR=self.folder, LD_PRELOAD=odd_flock, ODD_FLOCK="linger")
 
         # With this seed, the first puzzle is the forgotten child, with whole-file locks.
-        self.tutor = subprocess.Popen([os.environ["PROGRAM"], "--seed", "3"], env=env, text=True,
-                                      stdin=subprocess.PIPE, stdout=self.screen, stderr=self.screen)
-        self.tutor.stdin.write("n\n")
+        self.tutor = start("--seed", "3", env=environment(self.folder, "linger"),
+                           stdout=self.screen, stderr=self.screen)
+        type_answers(self.tutor, "n")
         self.tutor.stdin.close()
-        deadline = time.monotonic() + 30
-        while not (found := glob.glob(f"{self.folder}/*/lingering.*")):
-            assert time.monotonic() < deadline
-            time.sleep(0.01)
-        [self.pause] = found
+        [self.pause] = wait_until(lambda: glob.glob(f"{self.folder}/*/lingering.*"))
         self.lingerer = int(self.pause.rpartition(".")[2])
 
     def kill_tracker(self):
         """The tutor's only child is the process that keeps track of the tree."""
-        for path in glob.glob("/proc/[0-9]*/stat"):
-            with contextlib.suppress(FileNotFoundError, ProcessLookupError), open(path, "rb") as file:
-                if int(file.read().rpartition(b")")[2].split()[1]) == self.tutor.pid:
-                    os.kill(int(path.split("/")[2]), signal.SIGKILL)
+        for child in living_children()[self.tutor.pid]:
+            os.kill(child, signal.SIGKILL)
 
     def resume(self):
         os.remove(self.pause)
