@@ -30,7 +30,7 @@ def is_at_prompt(screen):
 
 
 def environment(scenes_folder, oddity=None):
-    """The program's variables. An oddity is one of the ways that odd_flock.c makes flock go wrong."""
+    """The program's variables. An oddity is a way for odd_flock.c to make flock go wrong."""
     odd = dict(LD_PRELOAD=odd_flock_library(), ODD_FLOCK=oddity) if oddity else {}
     return dict(os.environ, TMPDIR=scenes_folder, **odd)
 
