@@ -20,7 +20,6 @@
 ## Other rules
 
 ### Puzzles
-- Every lock covers the whole file. There are no byte ranges.
 - A puzzle doesn't say whether a lock in it is granted, since that's part of the prediction.
 - The model and the real processes only agree if, at every step, they match on whether a lock was
   refused, who holds what, and whether a newcomer would get in. A puzzle that isn't graded uses up

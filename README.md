@@ -1,11 +1,41 @@
 # Who Holds the Lock Now
 
-A game that teaches Linux file locks: whole-file (`flock`), process-owned (`F_SETLK`) and open-file
-(`F_OFD_SETLK`). It invents a short scene, asks whether a newcomer gets in, and then has real
-processes act it out. A wrong answer is matched against fourteen common mistaken beliefs, and the
-next puzzle follows up the likeliest.
+This is a terminal game for students who are learning how Linux locks files. It invents a short
+scene in which processes open, lock and close one file, and asks whether a newcomer then gets its
+lock. Real processes act the scene out to show the answer. A wrong answer is matched against
+fourteen common mistaken beliefs, and the next puzzle follows up the likeliest. A student can keep a
+record from game to game, and a teacher can see from those records where a class needs help.
+
+## Playing
+The game needs Linux 5.14 or later with /proc. Building it takes Stet and a C compiler. Run this in
+the project's folder, and if you move the program later, keep `whoholds.foreign` beside it.
+
+    stet release -o out/whoholds
+
+Then play one puzzle, and answer `n`:
+
+    out/whoholds --seed 5 --puzzles 1
+
+You'll see this, with other process IDs:
 
 ```text
+Who Holds the Lock Now (seed 5)
+
+Each puzzle is a short scene about one file, which is locked in three ways:
+
+  whole-file     flock(2)
+  process-owned  fcntl(2) with F_SETLK, the classic POSIX lock
+  open-file      fcntl(2) with F_OFD_SETLK
+
+Every lock covers the whole file, and no call waits: a lock is granted or
+refused at once. Every open is for reading and writing, and creates the file if
+it's missing. Ann and Ben are unrelated processes, and so is the newcomer. A
+process keeps running unless it's seen to exit.
+
+Answer y if the newcomer gets its lock, or n if it's kept out. Type q to stop.
+
+=== Puzzle 1 of 1 ===
+
   1. Ann opens app.lock                         fd1 = open("app.lock")
   2. Ann opens app.lock                         fd2 = open("app.lock")
   3. Ann tries an exclusive process-owned lock  fcntl(fd1, F_SETLK, F_WRLCK)
@@ -29,28 +59,61 @@ You may believe that a process-owned lock lasts until the descriptor that took
 it is closed.
 In fact: A process loses its process-owned lock as soon as it closes any
          descriptor for that file, even one that never locked anything.
+
+=== You got 0 of 1 right ===
+
+Rules that are worth another look:
+  - A process loses its process-owned lock as soon as it closes any descriptor
+    for that file, even one that never locked anything.
 ```
 
 Nothing in that replay comes from the tutor's model. The holders are what the kernel lists, and a
 real newcomer tries the lock after every step. For a whole-file or open-file lock, the replay also
 names each descriptor that a holder has it through, as in `Ann (fd1, fd2): shared whole-file`.
 
-## Running it
-It needs Linux 5.14 or later with /proc, and a C compiler to build. Keep `whoholds.foreign` beside
-the program.
+With no options, `out/whoholds` plays ten new puzzles. The same seed and answers give the same
+puzzles again. These are the other ways to run it:
 
-    stet release -o out/whoholds
-
-    out/whoholds                       # play ten puzzles
-    out/whoholds --puzzles 3 --seed 5  # the same seed and answers give the same puzzles
-    out/whoholds --record mia.txt      # go on from Mia's earlier games, and remember this one
-    out/whoholds --topics unlink,exit  # practise just these topics
-    out/whoholds report mia.txt        # what has Mia learned?
-    out/whoholds report class/*.txt    # where does a class need help?
-    out/whoholds check --scenes 100    # does this machine agree with the model?
+    out/whoholds --record me.txt       # Go on from your earlier games, and remember this one.
+    out/whoholds report me.txt         # See what you've learned.
+    out/whoholds --topics unlink,exit  # Practise just these topics.
+    out/whoholds check --scenes 100    # Check that this machine locks files as the tutor expects.
 
 Each scene runs in a new folder under `$TMPDIR` or /tmp. That should be on a local disk, since
 network file systems have other locking rules.
+
+## Teaching a class
+Have each student play with a record of their own, and then name all of the records in one report.
+Here two new students play the puzzle above. Mia gets it wrong, and Raj gets it right.
+
+    echo n | out/whoholds --record mia.txt --seed 5 --puzzles 1
+    echo y | out/whoholds --record raj.txt --seed 5 --puzzles 1
+    out/whoholds report mia.txt raj.txt
+
+The last command prints this:
+
+```text
+Topic            Suspected  Shaky  Unseen  Passed  Learned
+stray-close      1          0      0       1       0
+forgotten-child  0          0      2       0       0
+unlink           0          0      2       0       0
+first-close      0          0      2       0       0
+any-close        0          0      2       0       0
+inheritance      0          0      2       0       0
+child-unlock     0          0      2       0       0
+other-unlock     0          0      2       0       0
+exit             0          0      2       0       0
+flock-apart      0          0      2       0       0
+fcntl-kinds      0          0      2       0       0
+shared           0          0      2       0       0
+nesting          0          0      2       0       0
+upgrade          0          0      2       0       0
+
+mia.txt: 0 of 14 learned, 1 suspected
+raj.txt: 0 of 14 learned, 0 suspected
+```
+
+The next two sections explain its topics and its standings.
 
 ## Topics
 Each mistaken belief is a topic, and a puzzle tests every topic whose belief gets it wrong. Their
@@ -107,25 +170,36 @@ it counts each topic's students by standing, with the most suspected plus shaky 
 a line for each student. A report changes nothing, and works during a game. Only one game at a time
 can use a record. A record that's unreadable, in use or has a bad line is refused with exit code 1.
 
+## Limits
+- A record may be a symbolic link, unless that leads out of /tmp or `$TMPDIR`. A link that leads out
+  of /tmp is also refused as `$TMPDIR` itself, and as a record's folder.
+- A record that can't be saved, because its folder isn't writable or the student isn't in its group,
+  is only refused at the first grade.
+- A save makes the player the record's owner.
+- A game keeps to the file that its record's link first led to, even if the link is then changed.
+- A record that's named twice in a report counts twice.
+- Replacing the program ends a running game with exit code 1.
+
+## The fine print on saves
 Each line is saved by replacing the whole file, so the student has to be able to write in its
 folder, and another hard link to it keeps the old version. A game that's killed as it saves may
-leave a hidden draft there, which the next save removes. A record may be a symbolic link, unless
-that leads out of /tmp or `$TMPDIR`.
+leave a hidden draft there, which the next save removes.
 
 If a record is edited, moved or removed during a game, even in the middle of a save, the change
 stays, and the game stops with exit code 1 at that grade or the next. A save swaps its draft with
-the record, and swaps them back if it finds that the record had changed. These changes can still be
-lost:
+the record, and swaps them back if it finds that the record had changed. A change can still be
+lost in these five ways:
 
-- What's written through a descriptor that was opened before a save and is used after it, as by
+- It's written through a descriptor that was opened before a save and is used after it, as by
   `cat >> mia.txt`. It goes to the old version, and the game doesn't notice.
-- A change made just before the swap, if the game is killed, or the power or the disk fails, before
-  it swaps back. The record is still whole. The changed version is in the hidden draft, until the
-  next save removes that.
-- One of two changes, if the first comes just before the swap, and the second before the swap back.
-- A change made just before the rename that takes the swap's place on a disk that can't swap two
-  names, such as NFS.
-- A change of the record's permissions or owner during a save.
+- It's made just before the swap, and the game is killed, or the power or the disk fails, before it
+  swaps back. The record is still whole. The changed version is in the hidden draft, until the next
+  save removes that.
+- It's one of two changes, of which the first comes just before the swap, and the second before the
+  swap back.
+- It's made just before the rename that takes the swap's place on a disk that can't swap two names,
+  such as NFS.
+- It changes the record's permissions or owner during a save.
 
 An editor that reads the record before a save, and writes it afterward, drops that save's line.
 
@@ -184,30 +258,34 @@ only used after a check that it tests the topic that was picked, has any true an
 and has at most eight steps. The rules above for choosing puzzles rest on that check.
 
 ## What's only tested
-- That the model matches Linux, on 900 random scenes (test/agreement.sh), and that a helper takes
-  the lock that it's asked for (test/helper.py). The system calls are in C, in src/kernel.c, which
-  no proof or limit covers.
-- That each belief predicts what its words say. The model is compared with a plain student who's
+`stet prove --thorough` checks the proofs, and `stet test --thorough --scripts` runs these tests.
+
+- The model is compared with Linux on 900 random scenes (test/agreement.sh), and a helper is seen to
+  take the lock that it's asked for (test/helper.py). The system calls are in C, in src/kernel.c,
+  which no proof or limit covers.
+- Each belief should predict what its words say. The model is compared with a plain student who's
   written from those words (src/believer.tests), after every step of 1,000 random scenes, and of
   every scene of up to five steps by Ann and a child, with two descriptors and one kind of lock.
   For flock-apart, small scenes that mix kinds also show that it gives no answer just where a holder
   would block itself. The model and that student are both our own reading of the English.
-- That a closed reply pipe really means that no helper is left, and so no lock, and that the folder
-  is removed. That's tried between scenes, and after a failed call, a stuck helper and a signal
-  (test/mishaps.py), and with a helper that outlives the kill (test/survivors.py).
-- That the printed calls are those of the scene that's acted out, and that y and n mean what they
+- A closed reply pipe should mean that no helper is left, and so no lock, and the scene's folder
+  should be removed. That's tried between scenes, and after a failed call, a stuck helper and a
+  signal (test/mishaps.py), and with a helper that outlives the kill (test/survivors.py).
+- The printed calls should be those of the scene that's acted out, and y and n should mean what they
   say. A separate player makes the printed calls itself, and has to get every answer right
   (test/play.py).
-- That a playable puzzle is found for each belief with either true answer, which of several beliefs
-  comes first, and which of several equal new topics is picked.
-- The text of a record, as it's written and read, a game's number, and that a game starts from the
-  lines that were read. The reports' counts, order and layout.
-- That a record stays whole through a power cut or a full disk (src/record_file.tests), or a kill,
-  and that it's kept from a second game, but not by a killed one (test/records.py).
-- That an edit, a move or a removal of the record stays, and stops the game, at every point in a
-  save (src/meddling.tests), and just before the swap on a real disk (test/changes.py).
-- That a seed keeps its game, on eight long games without `--topics`.
-- That the order of the chosen topics makes no difference, that naming all fourteen is the same as
-  leaving the option out, and the error and exit code for an unknown name.
-- The wording of steps, replays and beliefs, and that wrapping a paragraph keeps its words. On 2,000
-  random scenes, a replay names just the locks and descriptors that are held, and fits 80 columns.
+- Tests find a playable puzzle for each belief with either true answer. They also check which of
+  several beliefs comes first, and which of several equal new topics is picked.
+- Tests cover the text of a record, as it's written and read, a game's number, and that a game
+  starts from the lines that were read. They also cover the reports' counts, order and layout.
+- A record is seen to stay whole through a power cut or a full disk (src/record_file.tests), or a
+  kill. It's kept from a second game, but not by a killed one (test/records.py).
+- An edit, a move or a removal of the record has to stay, and stop the game. That's tried at every
+  point in a save (src/meddling.tests), and just before the swap on a real disk (test/changes.py).
+- Eight long games without `--topics` show that a seed keeps its game.
+- Tests show that the order of the chosen topics makes no difference, and that naming all fourteen
+  is the same as leaving the option out. They also check the error and exit code for an unknown
+  name.
+- Tests cover the wording of steps, replays and beliefs, and that wrapping a paragraph keeps its
+  words. On 2,000 random scenes, a replay names just the locks and descriptors that are held, and
+  fits 80 columns.
